@@ -1,0 +1,25 @@
+# Notes
+
+## Open questions
+SPEC.md is a short brief, so these were decided without the owner.
+
+- **Are there half-page advertisements?** Here every advertisement takes one whole page.
+- **May an advertisement interrupt an article?** Yes, since the brief only asks that the article's
+  pages stay in order. The search looks for a way around it, unless that would cost a promise.
+- **May articles change places?** No. They shift forward and back, in the editor's running order.
+- **Is it better to break a contract or to leave an advertisement out?** To break the contract. The
+  search wants the fewest advertisements left out, then the fewest contracted positions unmet, and
+  then the fewest preferences unmet.
+- **Do the rules bind the old module too?** Yes. It knows about color and competitors, and it
+  ignores positions. So both plans could go to the printer.
+- **How is the magazine bound?** Its folded sheets are nested and stapled, and not stacked and glued.
+
+## Rules that must always hold
+1. Every page is accounted for: it holds the front cover, one page of an article, one advertisement,
+   or filler. No page of an article is lost or printed twice, and no advertisement runs twice.
+2. Each article's pages stay in reading order, and the articles stay in the editor's order.
+3. A color advertisement only ever lands on a page that's printed in color.
+4. Competing advertisers never share a spread.
+5. A contracted position is honored or reported as unmet, and so is a preference. An advertisement
+   that gets no page is reported too.
+6. The new plan is never worse than the old module's.
