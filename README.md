@@ -1,0 +1,3 @@
+# flatplan
+
+Plans the pages of a right-to-left magazine. SPEC.md has the brief, and NOTES.md has the rules.

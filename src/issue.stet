@@ -1,0 +1,134 @@
+// One issue of the magazine, as its file describes it: the sheets, the articles and the bookings.
+import json { Json }
+import ./names { Spellings }
+
+pub type Page = Int where it >= 1, "pages are numbered from 1"
+type Length = Int where it >= 1, "an article has at least one page"
+type SheetSize = Int where it is 4 | 8 | 16 | 32, "a folded sheet has 4, 8, 16 or 32 pages"
+type Name = Text where not names.key(it).is_empty(), "can't be blank"
+
+// Which sides of a sheet go through the color press.
+pub table ColorSides | has_outer: Bool | has_inner: Bool {
+  neither            | false           | false
+  outer              | true            | false
+  inner              | false           | true
+  both               | true            | true
+}
+
+pub data Sheet { pages: SheetSize, color: ColorSides = :neither }
+
+pub data Article {
+  title: Name,
+  kind: Name? = none,  // such as "review"
+  pages: Length,
+  starts: Page? = none,  // where the editor pencilled it, if not right after the one before
+}
+
+// A position that the sales desk can promise.
+pub type Position =
+  | back_cover
+  | inside_front_cover
+  | inside_back_cover
+  | center_spread
+  | front_half
+  | left_page
+  | right_page
+  | page(Page)
+  | facing(Name)  // any page of an article that has this title or is of this kind
+
+pub data Ad {
+  advertiser: Name,
+  color: Bool = false,
+  contracted: List<Position> = [],
+  preferred: List<Position> = [],
+}
+
+pub data Issue {
+  title: Name,
+  sheets: List<Sheet>,           // outermost first
+  articles: List<Article> = [],  // in running order
+  ads: List<Ad> = [],
+  competitors: List<List<Name>> = [],  // groups of advertisers who compete with each other
+}
+
+pub Issue is Json
+
+pub type Mistake =
+  | no_sheets
+  | starts_too_early(title: Text, first_free: Int)
+  | runs_past_the_end(title: Text, last_page: Int)
+  | unknown_competitor(Text)
+
+pub Mistake is Shown {
+  fn text(self) -> LogLine {
+    match self {
+      :no_sheets => "an issue needs at least one sheet"
+      :starts_too_early(title, first_free) =>
+        "the article {title} can't start before page {first_free}"
+      :runs_past_the_end(title, last_page) =>
+        "the article {title} runs past the last page, which is {last_page}"
+      :unknown_competitor(name) => "the competitor {name} has no advertisement"
+    }
+  }
+}
+
+pub fn Issue.read(source: [u8]) -> Issue {
+  var issue = json.decode_strict<Issue>(source)
+  issue.respell_names()
+  if issue.sheets.is_empty() { fail Mistake.no_sheets }
+  _ = issue.pencilled_starts()
+
+  // A misspelled competitor would otherwise be free to share a spread with its rivals.
+  for group in issue.competitors {
+    for name in group {
+      if not issue.ads.any(ad => ad.advertiser == name) { fail Mistake.unknown_competitor(name) }
+    }
+  }
+
+  issue
+}
+
+// Gives each name one spelling throughout, so that the rest of the program can compare with `==`.
+fn Issue.respell_names(edit self) {
+  @title = names.printable(@title)
+
+  var subjects = Spellings {}, advertisers = Spellings {}
+  for edit article in @articles {
+    article.title = subjects.usual(article.title)
+    if article.kind is some(kind) { article.kind = subjects.usual(kind) }
+  }
+
+  for edit ad in @ads {
+    ad.advertiser = advertisers.usual(ad.advertiser)
+    for edit position in ad.contracted { position.respell(edit subjects) }
+    for edit position in ad.preferred { position.respell(edit subjects) }
+  }
+
+  for edit group in @competitors {
+    for edit name in group { name = advertisers.usual(name) }
+  }
+}
+
+fn Position.respell(edit self, edit subjects: Spellings) {
+  if self is :facing(subject) { self = :facing(subjects.usual(subject)) }
+}
+
+pub fn Issue.page_count(self) -> Int { @sheets.sum(sheet => sheet.pages) }
+
+// Returns the page where the editor has each article starting, or fails if they don't fit.
+pub fn Issue.pencilled_starts(self) -> List<Int> {
+  last_page = @page_count()
+  var starts = List<Int>(), first_free = 2
+  for article in @articles {
+    start = article.starts else first_free
+    if start < first_free { fail Mistake.starts_too_early(article.title, first_free) }
+    if article.pages - 1 > last_page - start {
+      fail Mistake.runs_past_the_end(article.title, last_page)
+    }
+
+    starts.push(start)
+    first_free = start + article.pages
+  }
+
+  starts
+}

@@ -1,0 +1,54 @@
+// Reads an issue of eight pages that has these fields too.
+fn eight_pages(fields: Str) -> Issue {
+  Issue.read(`{"title": "T", "sheets": [{"pages": 8}], ` + fields + "}")
+}
+
+fn complaint(fields: Str) -> Text {
+  _ = eight_pages(fields) catch e { return "{e}" }
+  "accepted"
+}
+
+test "an article starts where it's pencilled, or else after the one before" {
+  issue = eight_pages(`
+    "articles": [
+      {"title": "A", "pages": 2}, {"title": "B", "pages": 1, "starts": 6}, {"title": "C", "pages": 2}
+    ]
+    `)
+  expect issue.page_count() == 8 and issue.pencilled_starts() == [2, 6, 7]
+}
+
+test "articles that overlap, take the cover or don't fit are refused" {
+  expect complaint(`"articles": [{"title": "A", "pages": 1, "starts": 1}]`)
+    == "the article A can't start before page 2"
+  expect complaint(
+    `"articles": [{"title": "A", "pages": 2}, {"title": "B", "pages": 1, "starts": 3}]`
+  ) == "the article B can't start before page 4"
+
+  too_long = each(8, Int.max_value())
+  expect complaint(`"articles": [{"title": "A", "pages": ` + "{too_long}}]")
+    == "the article A runs past the last page, which is 8"
+}
+
+test "a name has one spelling however it's typed" {
+  issue = eight_pages(`
+    "articles": [{"title": "A", "kind": "Review", "pages": 1}],
+    "ads": [{"advertiser": "Bank  One", "contracted": [{"facing": "review"}]},
+      {"advertiser": "\u200fbank one", "preferred": [{"facing": "a "}]}],
+    "competitors": [["BANK ONE"]]
+    `)
+  expect issue.ads.all(ad => ad.advertiser == "Bank One") and issue.competitors == [["Bank One"]]
+  expect issue.ads[0].contracted == [:facing("Review")] and issue.ads[1].preferred == [:facing("A")]
+}
+
+test "a misspelled competitor, field or position is refused" {
+  expect complaint(`"ads": [{"advertiser": "Tavor"}], "competitors": [["Tavor", "Karmel"]]`)
+    == "the competitor Karmel has no advertisement"
+  expect complaint(`"ads": [{"advertiser": "A", "colour": true}]`).contains("colour")
+  expect complaint(`"ads": [{"advertiser": "A", "contracted": ["back"]}]`).contains("contracted")
+  expect complaint(`"ads": [{"advertiser": " \u200f"}]`).contains("can't be blank")
+}
+
+test "an issue needs sheets that can be folded" {
+  expect Issue.read(`{"title": "T", "sheets": []}`) fails Mistake.no_sheets
+  expect Issue.read(`{"title": "T", "sheets": [{"pages": 6}]}`) fails json.Error { .. }
+}

@@ -1,0 +1,42 @@
+// Names as people type them. Hebrew that's pasted from elsewhere often has invisible direction
+// marks in it, and those mustn't make one advertiser into two.
+import unicode
+
+// Returns the name on one line, without anything that could steer a terminal.
+pub fn printable(name: Str) -> Text {
+  var kept = ""
+  for char in name.chars {
+    if char.is_space() {
+      kept.push(' ')
+    } else if not char.is_unsafe_to_print() {
+      kept.push_char(char)
+    }
+  }
+
+  unicode.words(kept).join(" ")
+}
+
+// Two names have the same key if they differ only in case, spacing or invisible characters.
+pub fn key(name: Str) -> Text {
+  var visible = ""
+  for char in name.chars {
+    if not unicode.is_default_ignorable(char) { visible.push_char(char) }
+  }
+
+  unicode.name_key(printable(visible))
+}
+
+pub data Spellings { by_key: Map<Text, Text> = Map() }
+
+// Returns the first spelling that was seen of this name.
+pub fn Spellings.usual(edit self, name: Str) -> Text {
+  @by_key.get_or_insert(key(name), printable(name))
+}
+
+expect printable(" two\nlines \u{1b}[31m") == "two lines [31m"
+expect key("\u{200f}בנק\u{a0} הצפון\u{200e}") == key("בנק הצפון")
+expect key("Bank Tavor") == key("bank TAVOR") and key("Bank Tavor") != key("BankTavor")
+
+test "a name that's made printable is still the same name" (name: Text) {
+  expect key(printable(name)) == key(name)
+}

@@ -1,0 +1,12 @@
+#!/bin/sh
+# Runs the built program, $PROGRAM, in an empty folder.
+set -eu
+
+echo '{"title": "Winter", "sheets": [{"pages": 4, "color": "outer"}]}' > issue.json
+"$PROGRAM" issue.json > out
+grep -qF 'Winter: 4 pages' out
+
+code=0
+"$PROGRAM" missing.json 2> err || code=$?
+test "$code" = 2
+grep -qF 'no such file or folder' err
