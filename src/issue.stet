@@ -132,3 +132,9 @@ pub fn Issue.pencilled_starts(self) -> List<Int> {
 
   starts
 }
+
+// Takes the indexes of two advertisements. An advertiser doesn't compete with itself.
+pub fn Issue.are_competitors(self, ad: Size, other: Size) -> Bool {
+  (first, second) = (@ads[ad].advertiser[..], @ads[other].advertiser[..])
+  first != second and @competitors.any(group => group.has(first) and group.has(second))
+}

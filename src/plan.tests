@@ -1,0 +1,64 @@
+import ./issue { Ad, Article, Sheet }
+
+const is_color: List<Bool> = [true, false, false, true, true, false, false, true]
+
+// Advertisements 0 and 2 are the same bank's, and 1 is its competitor's. Only 3 is in color.
+fn check(pages: [Content]) -> Plan {
+  issue = Issue {
+    title: "T",
+    sheets: [Sheet { pages: 8, color: :outer }],
+    articles: [Article { title: "Long", pages: 2 }, Article { title: "Short", pages: 1 }],
+    ads: [
+      Ad { advertiser: "Tavor" },
+      Ad { advertiser: "Carmel" },
+      Ad { advertiser: "Tavor" },
+      Ad { advertiser: "Museum", color: true },
+    ],
+    competitors: [["Tavor", "Carmel"]],
+  }
+
+  Plan.checked(issue, is_color, pages)
+}
+
+const long_1: Content = :article(ArticlePage { article: 0, part: 0 })
+const long_2: Content = :article(ArticlePage { article: 0, part: 1 })
+const short: Content = :article(ArticlePage { article: 1, part: 0 })
+const sound: List<Content> = [:cover, long_1, :ad(0), :ad(1), long_2, short, :filler, :ad(3)]
+
+fn with_page(page: Int, content: Content) -> List<Content> {
+  var pages = copy sound
+  pages[page - 1] = content
+  pages
+}
+
+fn with_swap(page: Int, other: Int) -> List<Content> {
+  var pages = copy sound
+  pages.swap(page - 1, other - 1)
+  pages
+}
+
+test "an article may be interrupted, and competitors may be on the two sides of one leaf" {
+  expect check(sound).pages == sound
+}
+
+test "a page that's missing, repeated or unknown is refused" {
+  expect check(sound[..7]) fails BrokenRule.unaccounted
+  expect check(with_page(each(1, 2, 5, 6), :filler)) fails BrokenRule.unaccounted
+
+  third_part: Content = :article(ArticlePage { article: 0, part: 2 })
+  extra: Content = each(:cover, short, third_part, :ad(0), :ad(4))
+  expect check(with_page(7, extra)) fails BrokenRule.unaccounted
+}
+
+test "pages or articles that change places are refused" {
+  expect check(with_swap(5, each(2, 6))) fails BrokenRule.out_of_order
+}
+
+test "a color advertisement on a black-and-white page is refused" {
+  expect check(with_swap(7, 8)) fails BrokenRule.no_color
+}
+
+test "an advertiser may face itself, but not its competitor" {
+  _ = check([:cover, :ad(0), :ad(2), long_1, long_2, short, :filler, :filler])
+  expect check(with_swap(2, 4)) fails BrokenRule.competitors
+}
