@@ -5,7 +5,7 @@ import ./names { Spellings }
 pub type Page = Int where it >= 1, "pages are numbered from 1"
 type Length = Int where it >= 1, "an article has at least one page"
 type SheetSize = Int where it is 4 | 8 | 16 | 32, "a folded sheet has 4, 8, 16 or 32 pages"
-type Name = Text where not names.key(it).is_empty(), "can't be blank"
+pub type Name = Text where not names.key(it).is_empty(), "can't be blank"
 
 // Which sides of a sheet go through the color press.
 pub table ColorSides | has_outer: Bool | has_inner: Bool {

@@ -4,6 +4,7 @@
 import cli
 import io
 import ./issue { Issue }
+import ./old_module
 
 // Arranges an issue's articles and advertisements.
 data Options {
@@ -16,8 +17,12 @@ fn main() -> u8 {
   options = cli.read<Options>("flatplan") catch e { return cli.report(e) }
   source = io.read(options.issue.path()) catch e { return io.report(2, "flatplan: {e}") }
   issue = Issue.read(source) catch e { return io.report(2, "flatplan: {options.issue}: {e}") }
+  old_plan = old_module.old_plan(issue) catch e {
+    return io.report(1, "flatplan: the old module failed: {e}")
+  }
 
-  io.write_stdout("{issue.title}: {issue.page_count()} pages\n") catch e {
+  in_color = old_plan.is_color.count(is_color => is_color)
+  io.write_stdout("{issue.title}: {issue.page_count()} pages, {in_color} in color\n") catch e {
     return io.report(1, "flatplan: the output is incomplete: {e}")
   }
 

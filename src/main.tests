@@ -7,7 +7,7 @@ fn with_issue(source: Str, scene: fn()) {
 
 test "an issue is read" with scenarios {
   with_issue(`{"title": "Winter", "sheets": [{"pages": 4}, {"pages": 8}]}`, () => {
-    expect run_command("issue.json") == CommandResult { stdout: "Winter: 12 pages\n" }
+    expect run_command("issue.json") == CommandResult { stdout: "Winter: 12 pages, 0 in color\n" }
   })
 }
 

@@ -86,6 +86,10 @@ pub table BrokenRule | message: LogLine {
   competitors        | "two competitors share a spread"
 }
 
+pub BrokenRule is Shown {
+  fn text(self) -> LogLine { @message }
+}
+
 pub fn Plan.checked(issue: Issue, is_color: [Bool], pages: [Content]) -> Plan {
   claim if succeeds {
     result.issue == issue and result.is_color == is_color and result.pages == pages
