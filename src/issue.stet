@@ -138,3 +138,5 @@ pub fn Issue.are_competitors(self, ad: Size, other: Size) -> Bool {
   (first, second) = (@ads[ad].advertiser[..], @ads[other].advertiser[..])
   first != second and @competitors.any(group => group.has(first) and group.has(second))
 }
+
+pub fn Article.is_called(self, subject: Str) -> Bool { @title == subject or @kind == subject }

@@ -1,0 +1,138 @@
+// Judges a plan by what the advertisers were promised.
+import ./issue { Ad, Issue, Position }
+import ./plan { Plan }
+import ./spreads { is_right_page, page_facing, spread_of }
+
+// `ad` is an index into the issue's advertisements.
+pub data Promise { ad: Size, position: Position }
+
+pub data Unmet { left_out: List<Size>, contracted: List<Promise>, preferred: List<Promise> }
+
+// A lower score is better, and an earlier field outweighs all of the later ones.
+pub data Score { left_out: Size, contracted: Size, preferred: Size }
+
+pub Score is Ordered
+
+spec fn is_honored(plan: Plan, ad: Int, position: Position) -> Bool {
+  any at in 0..plan.pages.size {
+    plan.pages[at] is :ad(placed) and placed == ad and stands_at(plan, at + 1, position)
+  }
+}
+
+spec fn stands_at(plan: Plan, page: Int, position: Position) -> Bool {
+  last = plan.pages.size
+  match position {
+    :back_cover => page == last
+    :inside_front_cover => page == 2
+    :inside_back_cover => page + 1 == last
+    :center_spread => last / 2 <= page <= last / 2 + 1
+    :front_half => 2 * page <= last
+    :left_page => page % 2 == 1
+    :right_page => page % 2 == 0
+    :page(number) => page == number
+    :facing(subject) => any other in 0..last {
+      spread_of(other + 1) == spread_of(page)
+        and plan.pages[other] is :article(shown)
+        and plan.issue.articles.get(shown.article) is some(article)
+        and (article.title == subject or article.kind == subject)
+    }
+  }
+}
+
+// Where an advertisement is. `facing` is the index of the article across the spread, if any.
+pub data Spot { page: Int, facing: Size? }
+
+pub fn Spot.meets(self, position: Position, issue: Issue, page_count: Int) -> Bool {
+  match position {
+    :back_cover => @page == page_count
+    :inside_front_cover => @page == 2
+    :inside_back_cover => @page == page_count - 1
+    :center_spread => @page == page_count / 2 or @page == page_count / 2 + 1
+    :front_half => @page <= page_count / 2
+    :left_page => not is_right_page(@page)
+    :right_page => is_right_page(@page)
+    :page(number) => @page == number
+    :facing(subject) => @facing is some(article) and issue.articles[article].is_called(subject)
+  }
+}
+
+// Returns the advertisement's page, or none if it was left out.
+pub fn page_of(plan: Plan, ad: Size) -> Int? { plan.pages.find(:ad(ad)).map(at => at + 1) }
+
+fn honors(plan: Plan, promise: Promise) -> Bool {
+  claim result == is_honored(plan, promise.ad, promise.position)
+
+  page = page_of(plan, promise.ad) else return false
+  var spot = Spot { page, facing: none }
+  if page_facing(page, plan.pages.size) is some(across)
+      and plan.pages[across - 1] is :article(shown) {
+    spot.facing = shown.article
+  }
+
+  spot.meets(promise.position, plan.issue, plan.pages.size)
+}
+
+pub fn unmet(plan: Plan) -> Unmet {
+  // Each promise is either honored or listed, and never both.
+  claim every ad, booked in plan.issue.ads {
+    every position in booked.contracted {
+      result.contracted.has(Promise { ad, position }) != is_honored(plan, ad, position)
+    }
+  }
+
+  claim every ad, booked in plan.issue.ads {
+    every position in booked.preferred {
+      result.preferred.has(Promise { ad, position }) != is_honored(plan, ad, position)
+    }
+  }
+
+  // No advertisement is dropped in silence.
+  claim every ad, _ in plan.issue.ads { result.left_out.has(ad) != plan.pages.has(:ad(ad)) }
+
+  var found = Unmet { left_out: [], contracted: [], preferred: [] }
+  for ad, booked in plan.issue.ads {
+    invariant every promise in found.contracted {
+      not is_honored(plan, promise.ad, promise.position)
+    }
+
+    invariant every promise in found.preferred {
+      not is_honored(plan, promise.ad, promise.position)
+    }
+
+    invariant every done in 0..ad {
+      every position in plan.issue.ads[done].contracted {
+        is_honored(plan, done, position) or found.contracted.has(Promise { ad: done, position })
+      }
+    }
+
+    invariant every done in 0..ad {
+      every position in plan.issue.ads[done].preferred {
+        is_honored(plan, done, position) or found.preferred.has(Promise { ad: done, position })
+      }
+    }
+
+    if page_of(plan, ad) is none { found.left_out.push(ad) }
+    found.contracted += broken(plan, ad, booked.contracted)
+    found.preferred += broken(plan, ad, booked.preferred)
+  }
+
+  found
+}
+
+fn broken(plan: Plan, ad: Size, positions: [Position]) -> List<Promise> {
+  claim every promise in result { not is_honored(plan, promise.ad, promise.position) }
+  claim every position in positions {
+    is_honored(plan, ad, position) or result.has(Promise { ad, position })
+  }
+
+  positions.map(position => Promise { ad, position }).filter(promise => not honors(plan, promise))
+}
+
+pub fn score(plan: Plan) -> Score {
+  found = unmet(plan)
+  Score {
+    left_out: found.left_out.size,
+    contracted: found.contracted.size,
+    preferred: found.preferred.size,
+  }
+}
