@@ -3,6 +3,7 @@
 // Plans the pages of one issue of a right-to-left magazine.
 import cli
 import io
+import ./drawing
 import ./issue { Issue }
 import ./old_module
 
@@ -21,8 +22,7 @@ fn main() -> u8 {
     return io.report(1, "flatplan: the old module failed: {e}")
   }
 
-  in_color = old_plan.is_color.count(is_color => is_color)
-  io.write_stdout("{issue.title}: {issue.page_count()} pages, {in_color} in color\n") catch e {
+  io.write_stdout(drawing.spreads(old_plan)) catch e {
     return io.report(1, "flatplan: the output is incomplete: {e}")
   }
 

@@ -5,9 +5,9 @@ fn with_issue(source: Str, scene: fn()) {
   scenarios.run(main, autostart: false, files: [("issue.json", source)], scene)
 }
 
-test "an issue is read" with scenarios {
+test "an issue is drawn" with scenarios {
   with_issue(`{"title": "Winter", "sheets": [{"pages": 4}, {"pages": 8}]}`, () => {
-    expect run_command("issue.json") == CommandResult { stdout: "Winter: 12 pages, 0 in color\n" }
+    expect run_command("issue.json").stdout.contains("─ 12 ─")
   })
 }
 

@@ -26,6 +26,13 @@ pub fn key(name: Str) -> Text {
   unicode.name_key(printable(visible))
 }
 
+// Wraps right-to-left text in Unicode's isolate marks. Without them, a terminal would reverse two
+// Hebrew names on one line along with the border between them, and so swap a spread's pages.
+pub fn isolated(text: Str) -> Text {
+  is_right_to_left = text.chars.any(char => unicode.script(char) is :hebrew | :arabic)
+  if is_right_to_left { "\u{2068}{text}\u{2069}" } else { text }
+}
+
 pub data Spellings { by_key: Map<Text, Text> = Map() }
 
 // Returns the first spelling that was seen of this name.

@@ -4,7 +4,7 @@ set -eu
 
 echo '{"title": "Winter", "sheets": [{"pages": 4, "color": "outer"}]}' > issue.json
 "$PROGRAM" issue.json > out
-grep -qF 'Winter: 4 pages, 2 in color' out
+grep -qF '═ 4 ═' out
 
 code=0
 "$PROGRAM" missing.json 2> err || code=$?

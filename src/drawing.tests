@@ -1,0 +1,35 @@
+import ./issue { Ad, Article, Issue, Sheet }
+import ./old_module { old_plan }
+
+fn drawn(article: Article, advertiser: Str) -> Text {
+  spreads(old_plan(Issue {
+    title: "Winter",
+    sheets: [Sheet { pages: 8, color: :outer }],
+    articles: [article],
+    ads: [Ad { advertiser, color: true }],
+  }))
+}
+
+test "the spreads run from right to left, with color pages in a double border" {
+  article = Article { title: "A Long Walk in Haifa", kind: "essay", pages: 2 }
+  expect drawn(article, "Museum").lines() == [
+    "┌─────── 3 ───────┐┌─────── 2 ───────┐   ╔═══════ 1 ═══════╗",
+    "│ 2/2 essay       ││ 1/2 essay       │   ║ COVER           ║",
+    "│ A Long Walk in… ││ A Long Walk in… │   ║ Winter          ║",
+    "└─────────────────┘└─────────────────┘   ╚═════════════════╝",
+    "┌─────── 7 ───────┐┌─────── 6 ───────┐   ╔═══════ 5 ═══════╗╔═══════ 4 ═══════╗",
+    "│ (filler)        ││ (filler)        │   ║ (filler)        ║║ AD 1, color     ║",
+    "│                 ││                 │   ║                 ║║ Museum          ║",
+    "└─────────────────┘└─────────────────┘   ╚═════════════════╝╚═════════════════╝",
+    "                                                            ╔═══════ 8 ═══════╗",
+    "                                                            ║ (filler)        ║",
+    "                                                            ║                 ║",
+    "                                                            ╚═════════════════╝",
+  ]
+}
+
+test "Hebrew titles are isolated from each other, and their vowel points take no room" {
+  drawing = drawn(Article { title: "שִׁירָה", pages: 2 }, "מוזיאון")
+  cell = "│ \u{2068}שִׁירָה\u{2069}            │"
+  expect drawing.contains(cell + cell)
+}
