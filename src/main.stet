@@ -3,9 +3,9 @@
 // Plans the pages of one issue of a right-to-left magazine.
 import cli
 import io
-import ./drawing
 import ./issue { Issue }
 import ./old_module
+import ./report
 
 // Arranges an issue's articles and advertisements.
 data Options {
@@ -22,7 +22,8 @@ fn main() -> u8 {
     return io.report(1, "flatplan: the old module failed: {e}")
   }
 
-  io.write_stdout(drawing.spreads(old_plan)) catch e {
+  text = report.header(old_plan) + report.section("THE OLD PLAN", old_plan)
+  io.write_stdout(text) catch e {
     return io.report(1, "flatplan: the output is incomplete: {e}")
   }
 

@@ -1,0 +1,58 @@
+// Puts a plan into words for the production desk.
+import ./drawing
+import ./issue { Issue, Position }
+import ./names { isolated }
+import ./plan { Plan }
+import ./promises { Promise }
+
+pub fn header(plan: Plan) -> Text {
+  var color_pages = List<Text>()
+  for at, is_color in plan.is_color {
+    if is_color { color_pages.push("{at + 1}") }
+  }
+
+  listed: Text = if color_pages.is_empty() { "none" } else { color_pages.join(", ") }
+  "{isolated(plan.issue.title)}: {plan.pages.size} pages\nColor pages (in a double border): {listed}\n"
+}
+
+// Draws the plan, and lists all that it leaves unmet.
+pub fn section(heading: Str, plan: Plan) -> Text {
+  unmet = promises.unmet(plan)
+  "\n{heading}\n\n{drawing.spreads(plan)}\n"
+    + titled_list("Advertisements left out", unmet.left_out.map(ad => ad_name(plan.issue, ad)))
+    + titled_list("Contracted positions unmet", unmet.contracted.map(it => unmet_line(plan, it)))
+    + titled_list("Preferences unmet", unmet.preferred.map(it => unmet_line(plan, it)))
+}
+
+fn titled_list(title: Str, items: [Text]) -> Text {
+  if items.is_empty() { return "{title}: none\n" }
+  "{title}: {items.size}\n" + items.map(item => "  {item}\n").join("")
+}
+
+fn ad_name(issue: Issue, ad: Size) -> Text { "Ad {ad + 1} ({isolated(issue.ads[ad].advertiser)})" }
+
+fn unmet_line(plan: Plan, promise: Promise) -> Text {
+  outcome: Text = match promises.page_of(plan, promise.ad) {
+    some(page) => "is on page {page}"
+    none => "has no page"
+  }
+
+  "{ad_name(plan.issue, promise.ad)} wanted {wording(plan.issue, promise.position)}, but {outcome}"
+}
+
+fn wording(issue: Issue, position: Position) -> Text {
+  match position {
+    :back_cover => "the back cover"
+    :inside_front_cover => "the inside front cover"
+    :inside_back_cover => "the inside back cover"
+    :center_spread => "the center spread"
+    :front_half => "the front half"
+    :left_page => "a left page"
+    :right_page => "a right page"
+    :page(number) if number > issue.page_count() => "page {number} (there's no such page)"
+    :page(number) => "page {number}"
+    :facing(subject) if issue.articles.any(article => article.is_called(subject)) =>
+      "to face \"{isolated(subject)}\""
+    :facing(subject) => "to face \"{isolated(subject)}\" (there's no such article)"
+  }
+}
