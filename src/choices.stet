@@ -1,0 +1,138 @@
+// The placements that are still open to each advertisement, and what each would cost in promises.
+import ./issue { Ad, Issue }
+import ./plan { ArticlePage, Plan }
+import ./promises { Score, Spot }
+import ./spreads { page_facing }
+
+// Turns a Score into one number that sorts the same way. An unmet preference costs 1.
+pub data Prices { contracted: Int, left_out: Int }
+
+pub fn Prices.new(issue: Issue) -> Prices {
+  contracted = issue.ads.sum(ad => ad.preferred.size) + 1
+  Prices { contracted, left_out: contracted * (issue.ads.sum(ad => ad.contracted.size) + 1) }
+}
+
+pub fn Prices.of(self, score: Score) -> Int {
+  score.left_out * @left_out + score.contracted * @contracted + score.preferred
+}
+
+// What stays the same throughout a search.
+pub data Problem {
+  issue: Issue,
+  is_color: List<Bool>,
+  prices: Prices,
+  run: List<ArticlePage>,  // the pages of all the articles, in reading order
+  pencilled: List<Int>,    // where the editor put each page of the run
+}
+
+pub fn Problem.new(plan: Plan) -> Problem {
+  var run = List<ArticlePage>(), pencilled = List<Int>()
+  for at, content in plan.pages {
+    :article(shown) = content else continue
+    run.push(shown)
+    pencilled.push(at + 1)
+  }
+
+  Problem {
+    issue: plan.issue,
+    is_color: plan.is_color,
+    prices: Prices.new(plan.issue),
+    run,
+    pencilled,
+  }
+}
+
+pub fn Problem.page_count(self) -> Int { @is_color.size }
+
+// Returns the price of the promises that an advertisement loses at a spot, or by being left out.
+pub fn Problem.price(self, ad: Size, spot: Spot?) -> Int {
+  booked = @issue.ads[ad]
+  at = spot else return @prices.of(Score {
+    left_out: 1,
+    contracted: booked.contracted.size,
+    preferred: booked.preferred.size,
+  })
+
+  @prices.of(Score {
+    left_out: 0,
+    contracted: booked.contracted.count(position => not at.meets(position, @issue, @page_count())),
+    preferred: booked.preferred.count(position => not at.meets(position, @issue, @page_count())),
+  })
+}
+
+// Says that the page of the run at this index has to be printed on `page`.
+pub data Anchor { index: Size, page: Int }
+
+// A page for an advertisement. If the price counts on facing an article, `faces` holds it there.
+pub data Placement { page: Int, faces: Anchor?, price: Int }
+
+// The pages that one page of the run can still be shifted to.
+pub data Window { first: Int, last: Int }
+
+pub fn Window.has(self, page: Int) -> Bool { @first <= page <= @last }
+
+pub type Choices {
+  pub readonly open: List<List<Placement>>,  // for each advertisement
+  pub readonly is_settled: List<Bool>,       // One that isn't settled may also be left out.
+  pub readonly windows: List<Window>,        // for each page of the run
+}
+
+pub fn Choices.new(problem: Problem) -> Choices {
+  spare_pages = problem.page_count() - 1 - problem.run.size
+  windows =
+    List.filled_by(problem.run.size, at => Window { first: at + 2, last: at + 2 + spare_pages })
+  Choices {
+    open: List.filled_by(problem.issue.ads.size, ad => placements(problem, windows, ad)),
+    is_settled: List.filled(problem.issue.ads.size, false),
+    windows,
+  }
+}
+
+fn placements(problem: Problem, windows: [Window], ad: Size) -> List<Placement> {
+  var found = List<Placement>()
+  for page in 2..=problem.page_count() {
+    if problem.issue.ads[ad].color and not problem.is_color[page - 1] { continue }
+    plain = Placement { page, faces: none, price: problem.price(ad, Spot { page, facing: none }) }
+    found.push(plain)
+
+    across = page_facing(page, problem.page_count()) else continue
+    for index, shown in problem.run {
+      if not windows[index].has(across) { continue }
+      price = problem.price(ad, Spot { page, facing: shown.article })
+      if price < plain.price {
+        found.push(Placement { page, faces: Anchor { index, page: across }, price })
+      }
+    }
+  }
+
+  found
+}
+
+// Gives the advertisement this placement, and closes those that can't go with it.
+pub fn Choices.settle(edit self, problem: Problem, ad: Size, placement: Placement) {
+  if placement.faces is some(anchor) {
+    for index, edit window in @windows {
+      // The rest of the run needs room before and after the anchor.
+      tightest = anchor.page + index - anchor.index
+      if index >= anchor.index { window.first = max(window.first, tightest) }
+      if index <= anchor.index { window.last = min(window.last, tightest) }
+    }
+  }
+
+  across = page_facing(placement.page, problem.page_count())
+  for other, edit open in @open {
+    is_competitor = problem.issue.are_competitors(ad, other)
+    open.retain(
+      it => it.page != placement.page
+        and not (is_competitor and it.page == across)
+        and not (it.faces is some(anchor) and not @windows[anchor.index].has(anchor.page))
+    )
+  }
+
+  @open[ad] = [placement]
+  @is_settled[ad] = true
+}
+
+pub fn Choices.rule_out(edit self, ad: Size, placement: Placement) {
+  @open[ad].retain(it => it != placement)
+}
