@@ -1,0 +1,79 @@
+// A hopeful layout, which gives everything the cheapest page that's open to it.
+//
+// It overlooks two things: competitors may meet in it, and an advertisement may count on facing an
+// article that isn't across from it. So no real plan with the same choices is cheaper than a draft,
+// and a draft that has neither fault is the best of them.
+import ./choices { Choices, Placement, Problem }
+import ./matching { Costs, Matching }
+import ./plan { Content }
+
+pub data Draft {
+  pages: List<Content>,
+  placements: List<Placement?>,  // for each advertisement, and none if it's left out
+  price: Int,
+}
+
+// Returns none if the articles and the settled advertisements can't all be given pages.
+//
+// The table's columns are pages 2 and up, and then a way out of the issue for each advertisement.
+// Its rows are the advertisements, then the run, and then filler, which takes whatever is left.
+pub fn Draft.cheapest(problem: Problem, choices: Choices, edit matching: Matching) -> Draft? {
+  (ad_count, open_pages) = (choices.open.size, problem.page_count() - 1)
+  size = table_size(problem)
+
+  // Shifting articles only breaks ties, so the least promise costs more than all shifts together.
+  scale = size * problem.page_count()
+
+  var costs: Costs = List.filled(size, List.filled(size, none))
+  for ad, open in choices.open {
+    for placement in open {
+      cost = placement.price * scale + shift(problem, placement)
+      edit cell = costs[ad][placement.page - 2]
+      cell = min(cell else cost, cost)
+    }
+
+    if not choices.is_settled[ad] { costs[ad][open_pages + ad] = problem.price(ad, none) * scale }
+  }
+
+  for index, window in choices.windows {
+    for page in window.first..=window.last {
+      costs[ad_count + index][page - 2] = (page - problem.pencilled[index]).abs()
+    }
+  }
+
+  for row in ad_count + problem.run.size..size { costs[row] = List.filled(size, 0) }
+
+  total = try matching.solve(costs)
+  var draft = Draft {
+    pages: [:cover],
+    placements: List.filled(ad_count, none),
+    price: total / scale,
+  }
+
+  var next_in_run = 0
+  for column in 0..open_pages {
+    row = matching.row_in_column[column] else panic("a solved matching has no free column")
+    if row < ad_count {
+      draft.pages.push(:ad(row))
+      on_page = choices.open[row].filter(it => it.page == column + 2)
+      draft.placements[row] = on_page.min_by(it => (it.price, shift(problem, it)))
+    } else if row < ad_count + problem.run.size {
+      // The matching may cross two pages of the run. Each window starts and ends later than the one
+      // before it, so they still fit when they're put in order.
+      draft.pages.push(:article(problem.run[next_in_run]))
+      next_in_run += 1
+    } else {
+      draft.pages.push(:filler)
+    }
+  }
+
+  draft
+}
+
+pub fn table_size(problem: Problem) -> Size { problem.issue.ads.size + problem.page_count() - 1 }
+
+// Returns how far a placement moves the article that it faces.
+fn shift(problem: Problem, placement: Placement) -> Int {
+  anchor = placement.faces else return 0
+  (anchor.page - problem.pencilled[anchor.index]).abs()
+}

@@ -1,0 +1,103 @@
+// Makes up issues for the tests.
+import random { Rng }
+import ./issue { Ad, Article, ColorSides, Issue, Name, Position, Sheet }
+import ./old_module { old_plan }
+
+fn one_of<T: Copy>(edit rng: Rng, items: [T]) -> T { items[rng.below(items.size)] }
+
+const advertisers: List<Name> = ["Tavor", "Carmel", "Gilboa", "Cafe", "Bistro", "Museum", "Books"]
+const competitors: List<List<Name>> = [["Tavor", "Carmel", "Gilboa"], ["Cafe", "Bistro"]]
+const kinds: List<Name> = ["review", "essay", "poem"]
+
+// Returns an issue with no advertisements, whose articles leave `spare` pages in scattered gaps.
+fn with_articles(edit rng: Rng, sheet_sizes: [Int], spare: Int) -> Issue {
+  sheets = sheet_sizes.map(pages => Sheet { pages, color: one_of(edit rng, ColorSides.all) })
+  var articles = List<Article>(), page = 2, gaps = spare, left = sheet_sizes.sum() - 1 - spare
+  while left > 0 {
+    while gaps > 0 and rng.below(gaps + left / 2 + 1) < gaps {
+      gaps -= 1
+      page += 1
+    }
+
+    pages = rng.between(1, min(left, 4))
+    kind = one_of(edit rng, kinds)
+    articles.push(Article { title: "Piece {articles.size}", kind, pages, starts: page })
+    page += pages
+    left -= pages
+  }
+
+  Issue { title: "Sample", sheets, articles, competitors }
+}
+
+fn any_position(edit rng: Rng, issue: Issue) -> Position {
+  fixed: List<Position> = [:back_cover, :inside_front_cover, :inside_back_cover, :center_spread]
+  match rng.below(10) {
+    0 | 1 => one_of(edit rng, fixed)
+    2 | 3 => :front_half
+    4 => :left_page
+    5 => :right_page
+    6 => :page(rng.between(1, issue.page_count()))
+    7 => :facing("Piece {rng.below(issue.articles.size + 1)}")
+    else => :facing(one_of(edit rng, kinds))
+  }
+}
+
+// Returns an issue whose promises were made with no thought for whether they could be kept.
+pub fn oversold(seed: Int, sheet_sizes: [Int], spare: Int, ad_count: Int) -> Issue {
+  var rng = random.new(seed)
+  var issue = with_articles(edit rng, sheet_sizes, spare)
+  for _ in 0..ad_count {
+    var ad = Ad { advertiser: one_of(edit rng, advertisers), color: rng.chance(0.4) }
+    while rng.chance(0.35) { ad.contracted.push(any_position(edit rng, issue)) }
+    while rng.chance(0.45) { ad.preferred.push(any_position(edit rng, issue)) }
+    issue.ads.push(ad)
+  }
+
+  issue
+}
+
+// Returns a fully booked issue whose promises can all be kept, since they're read off a hidden
+// plan.
+pub fn solvable(seed: Int, sheet_sizes: [Int], ad_count: Int) -> Issue {
+  var rng = random.new(seed)
+  var issue = with_articles(edit rng, sheet_sizes, ad_count)
+  is_color = old_plan(issue).is_color
+  last = is_color.size
+
+  // The hidden plan has these articles from page 2 on, and an advertisement wherever there's none.
+  var hidden: List<Article?> = []
+  for article in issue.articles { hidden.grow_by(article.pages, article) }
+  for _ in 0..ad_count { hidden.insert(rng.between(0, hidden.size), none) }
+
+  for at, article in hidden {
+    if article is not none { continue }
+    page = at + 2
+    var met: List<Position> = [if page % 2 == 0 { :right_page } else { :left_page }]
+    if page <= last / 2 { met.push(:front_half) }
+    if page == last or rng.chance(0.1) { met.push(:page(page)) }
+
+    // Of two advertisements on a spread, the second is for someone who has no competitors.
+    var advertiser = one_of(edit rng, advertisers)
+    if page < last {
+      match hidden[if page % 2 == 0 { at + 1 } else { at - 1 }] {
+        some(faced) =>
+          met.push(:facing(one_of(edit rng, [faced.title, faced.kind else faced.title])))
+        none => if page % 2 == 1 { advertiser = "Museum" }
+      }
+    }
+
+    var ad = Ad { advertiser, color: is_color[page - 1] and rng.chance(0.7) }
+    for position in met {
+      match rng.below(4) {
+        0 => ad.contracted.push(position)
+        1 => ad.preferred.push(position)
+        else => {}
+      }
+    }
+
+    issue.ads.push(ad)
+  }
+
+  rng.shuffle(edit issue.ads)
+  issue
+}

@@ -1,0 +1,98 @@
+import ./issue { Ad, Article, Issue, Sheet }
+import ./old_module { old_plan }
+import ./promises { Score, page_of }
+import ./samples
+
+const all_met = Score { left_out: 0, contracted: 0, preferred: 0 }
+
+fn planned(issue: Issue) -> Outcome { improve(old_plan(issue), 3000) }
+
+// The editor's only gap is the back cover, which faces nothing.
+fn review_issue() -> Issue {
+  Issue {
+    title: "T",
+    sheets: [Sheet { pages: 8, color: :outer }],
+    articles: [
+      Article { title: "Essay", pages: 2 },
+      Article { title: "Poems", kind: "review", pages: 1 },
+      Article { title: "Story", pages: 3 },
+    ],
+    ads: [Ad { advertiser: "Books", contracted: [:facing("review")] }],
+  }
+}
+
+test "articles shift so that an advertisement faces the review" {
+  expect score(old_plan(review_issue())).contracted == 1
+  outcome = planned(review_issue())
+  expect score(outcome.plan) == all_met and outcome.is_finished
+  expect page_of(outcome.plan, 0) == 5
+}
+
+test "a contract beats any number of preferences for the same page" {
+  ads: List<Ad> = [
+    Ad { advertiser: "Cafe", color: true, preferred: [:back_cover, :page(4), :right_page] },
+    Ad { advertiser: "Bank", contracted: [:back_cover] },
+  ]
+  plan = planned(Issue { title: "T", sheets: [Sheet { pages: 4, color: :both }], ads }).plan
+  expect page_of(plan, 1) == 4 and page_of(plan, 0) == 2
+}
+
+test "a search with no tries left keeps the old plan, and says that it didn't finish" {
+  before = old_plan(review_issue())
+  outcome = improve(before, 0)
+  expect outcome.plan.pages == before.pages and not outcome.is_finished
+}
+
+// Tries every way to fill the pages that come after these, and returns the best score.
+fn best_possible(like: Plan, edit pages: List<Content>, run: [Content]) -> Score? {
+  free = like.pages.size - pages.size
+  if free == 0 {
+    return score(Plan.checked(like.issue, like.is_color, pages) catch _ { return none })
+  }
+
+  var next: List<Content> = copy run.first_items(1)
+  if free > run.size {
+    next.push(:filler)
+    next += List
+      .filled_by(like.issue.ads.size, ad => Content.ad(ad))
+      .filter(it => not pages.has(it))
+  }
+
+  var scores = List<Score>()
+  for content in next {
+    pages.push(content)
+    rest = if content is :article(_) { run[1..] } else { run }
+    if best_possible(like, edit pages, rest) is some(found) { scores.push(found) }
+    _ = pages.pop()
+  }
+
+  scores.min()
+}
+
+fn expect_best_possible(issue: Issue) {
+  before = old_plan(issue)
+  var pages: List<Content> = [:cover]
+  outcome = planned(issue)
+  expect outcome.is_finished
+  expect score(outcome.plan)
+    == best_possible(before, edit pages, before.pages.filter(it => it is :article(_)))
+}
+
+type Few = Int where 0 <= it <= 4
+
+test "no plan of eight pages is better" (seed: u32, spare: Few, ad_count: Few) {
+  set_time_limit(120s)
+  expect_best_possible(samples.oversold(seed, [4, 4], spare, ad_count))
+}
+
+test "no plan of twelve pages is better" {
+  set_time_limit(120s)
+  for seed in 0..30 { expect_best_possible(samples.oversold(seed, [4, 8], 3, 4)) }
+}
+
+test "every promise is kept in a full issue where that's possible" {
+  set_time_limit(120s)
+  for seed in 0..100 {
+    expect score(planned(samples.solvable(seed, [4, 16, 16, 8, 4], 16)).plan) == all_met
+  }
+}
