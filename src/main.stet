@@ -1,18 +1,21 @@
-// flatplan ISSUE
+// flatplan [--tries N] ISSUE
 //
-// Plans the pages of one issue of a right-to-left magazine.
+// Plans the pages of one issue of a right-to-left magazine twice, as the old Python module does and
+// by searching, and prints both plans.
 import cli
 import io
 import ./issue { Issue }
 import ./old_module
 import ./report
+import ./search
 
-// Arranges an issue's articles and advertisements.
+// Arranges an issue's articles and advertisements, and compares that with the old module's plan.
 data Options {
-  issue: cli.File,  // the issue's sheets, articles and advertisements, in JSON
+  issue: cli.File,      // the issue's sheets, articles and advertisements, in JSON
+  tries: Size = 5_000,  // how many drafts the search may try
 }
 
-Options is cli.Cli { issue as "ISSUE" }
+Options is cli.Cli { issue as "ISSUE", tries as "--tries N" }
 
 fn main() -> u8 {
   options = cli.read<Options>("flatplan") catch e { return cli.report(e) }
@@ -22,8 +25,11 @@ fn main() -> u8 {
     return io.report(1, "flatplan: the old module failed: {e}")
   }
 
-  text = report.header(old_plan) + report.section("THE OLD PLAN", old_plan)
-  io.write_stdout(text) catch e {
+  outcome = search.improve(old_plan, options.tries) catch e {
+    return io.report(1, "flatplan: the search has a bug, since in its plan {e}")
+  }
+
+  io.write_stdout(report.comparison(old_plan, outcome)) catch e {
     return io.report(1, "flatplan: the output is incomplete: {e}")
   }
 

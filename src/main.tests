@@ -5,9 +5,30 @@ fn with_issue(source: Str, scene: fn()) {
   scenarios.run(main, autostart: false, files: [("issue.json", source)], scene)
 }
 
-test "an issue is drawn" with scenarios {
-  with_issue(`{"title": "Winter", "sheets": [{"pages": 4}, {"pages": 8}]}`, () => {
-    expect run_command("issue.json").stdout.contains("─ 12 ─")
+const winter: Str = embed "../examples/winter.json"
+
+test "both plans are printed, each with what it leaves unmet" with scenarios {
+  with_issue(winter, () => {
+    result = run_command("issue.json")
+    expect result.exit_code == 0 and result.stderr == ""
+
+    (old_part, some(new_part)) = result.stdout.cut_text("THE NEW PLAN") else panic("no new plan")
+    expect old_part.contains("Color pages (in a double border): 1-3, 6-7, 10, 15, 18-19, 22-24\n")
+    expect old_part.contains("Contracted positions unmet: 4\n")
+    expect old_part.contains("  Ad 2 (Bank Tavor) wanted the back cover, but is on page 15\n")
+    expect new_part.contains("Contracted positions unmet: none\nPreferences unmet: 1\n")
+    expect new_part.contains("  Ad 3 (Bank Carmel) wanted the back cover, but is on page 2\n")
+    expect new_part.contains("\n  Three Novels: from 16-17 to ")
+    expect new_part.ends_with("No plan with this running order does better by the advertisers.\n")
+  })
+}
+
+test "a search that's cut short says so" with scenarios {
+  with_issue(winter, () => {
+    result = run_command("--tries 0 issue.json")
+    expect result.exit_code == 0 and result.stdout.count("Contracted positions unmet: 4\n") == 2
+    expect result.stdout.contains("Articles shifted: none\n\nThe search ran out of tries")
+    expect run_command("--tries -1 issue.json").exit_code == 2
   })
 }
 

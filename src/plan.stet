@@ -161,3 +161,13 @@ fn check_ads(issue: Issue, is_color: [Bool], pages: [Content]) {
     }
   }
 }
+
+// Returns the numbers of the pages that an article is on.
+pub fn Plan.pages_of_article(self, article: Size) -> List<Int> {
+  var found = List<Int>()
+  for at, content in @pages {
+    if content is :article(shown) and shown.article == article { found.push(at + 1) }
+  }
+
+  found
+}

@@ -1,27 +1,68 @@
-// Puts a plan into words for the production desk.
+// Puts the two plans into words for the production desk.
 import ./drawing
 import ./issue { Issue, Position }
 import ./names { isolated }
 import ./plan { Plan }
 import ./promises { Promise }
+import ./search { Outcome }
 
-pub fn header(plan: Plan) -> Text {
-  var color_pages = List<Text>()
-  for at, is_color in plan.is_color {
-    if is_color { color_pages.push("{at + 1}") }
+pub fn comparison(old_plan: Plan, outcome: Outcome) -> Text {
+  verdict = if outcome.is_finished {
+    "No plan with this running order does better by the advertisers."
+  } else {
+    "The search ran out of tries, so there may be a better plan. Raise --tries to look further."
   }
 
-  listed: Text = if color_pages.is_empty() { "none" } else { color_pages.join(", ") }
+  header(old_plan)
+    + section("THE OLD PLAN: first gaps", old_plan)
+    + section("THE NEW PLAN: promised positions", outcome.plan)
+    + titled_list("Articles shifted", shifts(old_plan, outcome.plan))
+    + "\n{verdict}\n"
+}
+
+fn header(plan: Plan) -> Text {
+  var color_pages = List<Int>()
+  for at, is_color in plan.is_color {
+    if is_color { color_pages.push(at + 1) }
+  }
+
+  listed: Text = if color_pages.is_empty() { "none" } else { ranges(color_pages) }
   "{isolated(plan.issue.title)}: {plan.pages.size} pages\nColor pages (in a double border): {listed}\n"
 }
 
 // Draws the plan, and lists all that it leaves unmet.
-pub fn section(heading: Str, plan: Plan) -> Text {
+fn section(heading: Str, plan: Plan) -> Text {
   unmet = promises.unmet(plan)
   "\n{heading}\n\n{drawing.spreads(plan)}\n"
     + titled_list("Advertisements left out", unmet.left_out.map(ad => ad_name(plan.issue, ad)))
     + titled_list("Contracted positions unmet", unmet.contracted.map(it => unmet_line(plan, it)))
     + titled_list("Preferences unmet", unmet.preferred.map(it => unmet_line(plan, it)))
+}
+
+fn shifts(old_plan: Plan, new_plan: Plan) -> List<Text> {
+  var lines = List<Text>()
+  for index, article in old_plan.issue.articles {
+    (from, to) = (old_plan.pages_of_article(index), new_plan.pages_of_article(index))
+    if from != to {
+      lines.push("{isolated(article.title)}: from {ranges(from)} to {ranges(to)}")
+    }
+  }
+
+  lines
+}
+
+// Writes rising page numbers as in "2, 4-6".
+fn ranges(pages: [Int]) -> Text {
+  var runs = List<(Int, Int)>()
+  for page in pages {
+    if edit runs.last() is some(run) and run.1 + 1 == page {
+      run.1 = page
+    } else {
+      runs.push((page, page))
+    }
+  }
+
+  runs.map(((first, last)) => if first == last { "{first}" } else { "{first}-{last}" }).join(", ")
 }
 
 fn titled_list(title: Str, items: [Text]) -> Text {

@@ -50,3 +50,5 @@ test "each thing that's unmet has a line" {
       "  Ad 3 (Books) wanted page 5 (there's no such page), but is on page 3",
     ]
 }
+
+expect ranges([2, 4, 5, 6, 9, 10]) == "2, 4-6, 9-10"

@@ -60,7 +60,7 @@ fn Search.explore(edit self, take choices: Choices, take matching: Matching) {
 
     var narrowed = copy choices
     narrowed.settle(@problem, ad, placement)
-    @explore(narrowed, matching)
+    @explore(narrowed, copy matching)
 
     if hoped.price >= @best_price { return }
     choices.rule_out(ad, placement)
