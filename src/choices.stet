@@ -73,7 +73,7 @@ pub fn Window.has(self, page: Int) -> Bool { @first <= page <= @last }
 
 pub type Choices {
   pub readonly open: List<List<Placement>>,  // for each advertisement
-  pub readonly is_settled: List<Bool>,       // One that isn't settled may also be left out.
+  pub readonly is_placed: List<Bool>,        // One that isn't placed yet may also be left out.
   pub readonly windows: List<Window>,        // for each page of the run
 }
 
@@ -83,7 +83,7 @@ pub fn Choices.new(problem: Problem) -> Choices {
     List.filled_by(problem.run.size, at => Window { first: at + 2, last: at + 2 + spare_pages })
   Choices {
     open: List.filled_by(problem.issue.ads.size, ad => placements(problem, windows, ad)),
-    is_settled: List.filled(problem.issue.ads.size, false),
+    is_placed: List.filled(problem.issue.ads.size, false),
     windows,
   }
 }
@@ -108,8 +108,29 @@ fn placements(problem: Problem, windows: [Window], ad: Size) -> List<Placement> 
   found
 }
 
-// Gives the advertisement this placement, and closes those that can't go with it.
-pub fn Choices.settle(edit self, problem: Problem, ad: Size, placement: Placement) {
+// Something that the search can decide for an advertisement, or against it.
+pub type Decision =
+  | place(ad: Size, placement: Placement)
+  | face(ad: Size, index: Size)  // Only it may count on facing this page of the run.
+
+// Takes the decision, and closes the placements that can't go with it.
+pub fn Choices.decide(edit self, problem: Problem, decision: Decision) {
+  match decision {
+    :place(ad, placement) => @place(problem, ad, placement)
+    :face(ad, index) => for other, edit open in @open {
+      if other != ad { open.retain(it => it.faces?.index != index) }
+    }
+  }
+}
+
+pub fn Choices.rule_out(edit self, decision: Decision) {
+  match decision {
+    :place(ad, placement) => @open[ad].retain(it => it != placement)
+    :face(ad, index) => @open[ad].retain(it => it.faces?.index != index)
+  }
+}
+
+fn Choices.place(edit self, problem: Problem, ad: Size, placement: Placement) {
   if placement.faces is some(anchor) {
     for index, edit window in @windows {
       // The rest of the run needs room before and after the anchor.
@@ -130,9 +151,5 @@ pub fn Choices.settle(edit self, problem: Problem, ad: Size, placement: Placemen
   }
 
   @open[ad] = [placement]
-  @is_settled[ad] = true
-}
-
-pub fn Choices.rule_out(edit self, ad: Size, placement: Placement) {
-  @open[ad].retain(it => it != placement)
+  @is_placed[ad] = true
 }

@@ -27,10 +27,10 @@ test "a color advertisement is offered color pages, and a better price to face i
   ]
 }
 
-test "settling closes the page to everyone, and the spread to competitors" {
+test "placing an advertisement closes the page to everyone, and the spread to competitors" {
   problem = problem_of(["Tavor", "Carmel", "Cafe"].map(advertiser => Ad { advertiser }))
   var choices = Choices(problem)
-  choices.settle(problem, 0, Placement { page: 4, faces: none, price: 0 })
+  choices.decide(problem, :place(0, Placement { page: 4, faces: none, price: 0 }))
   expect choices.open.map(open => open.map(it => it.page))
     == [[4], [2, 3, 6, 7, 8], [2, 3, 5, 6, 7, 8]]
 }
@@ -38,8 +38,21 @@ test "settling closes the page to everyone, and the spread to competitors" {
 test "holding the review in place narrows where the other articles can go" {
   problem = problem_of([Ad { advertiser: "M", preferred: [:facing("review")] }])
   var choices = Choices(problem)
-  choices.settle(problem, 0, Placement { page: 4, faces: Anchor { index: 2, page: 5 }, price: 0 })
+  choices.decide(problem, :place(0, Placement {
+    page: 4,
+    faces: Anchor { index: 2, page: 5 },
+    price: 0,
+  }))
+
   expect choices.windows.map(it => (it.first, it.last)) == [(2, 3), (3, 4), (5, 5), (6, 8)]
+}
+
+test "only one advertisement can face a page" {
+  problem = problem_of(List.filled(2, Ad { advertiser: "M", preferred: [:facing("review")] }))
+  var choices = Choices(problem)
+  choices.decide(problem, :face(0, 2))
+  expect choices.open[0] == Choices(problem).open[0]
+  expect choices.open[1].size == 7 and choices.open[1].all(it => it.faces is none)
 }
 
 test "prices sort as scores do" {

@@ -13,7 +13,7 @@ pub data Draft {
   price: Int,
 }
 
-// Returns none if the articles and the settled advertisements can't all be given pages.
+// Returns none if the articles and the placed advertisements can't all be given pages.
 //
 // The table's columns are pages 2 and up, and then a way out of the issue for each advertisement.
 // Its rows are the advertisements, then the run, and then filler, which takes whatever is left.
@@ -32,7 +32,7 @@ pub fn Draft.cheapest(problem: Problem, choices: Choices, edit matching: Matchin
       cell = min(cell else cost, cost)
     }
 
-    if not choices.is_settled[ad] { costs[ad][open_pages + ad] = problem.price(ad, none) * scale }
+    if not choices.is_placed[ad] { costs[ad][open_pages + ad] = problem.price(ad, none) * scale }
   }
 
   for index, window in choices.windows {

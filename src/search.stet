@@ -3,7 +3,7 @@
 // Each try makes a Draft from the choices that are still open. If an advertisement's place in the
 // draft won't do, the search settles it there and redrafts the rest around it. When that leads to
 // nothing better than the best plan so far, it comes back, rules that placement out, and goes on.
-import ./choices { Choices, Placement, Problem }
+import ./choices { Choices, Decision, Placement, Problem }
 import ./draft { Draft }
 import ./matching { Matching }
 import ./plan { Content, Plan }
@@ -52,32 +52,43 @@ fn Search.explore(edit self, take choices: Choices, take matching: Matching) {
     hoped = Draft.cheapest(@problem, choices, edit matching) else return
     if hoped.price >= @best_price { return }
 
-    (ad, placement) = first_to_settle(@problem, choices, hoped) else {
+    decision = next_decision(@problem, choices, hoped) else {
       @best_pages = hoped.pages
       @best_price = hoped.price
       return
     }
 
     var narrowed = copy choices
-    narrowed.settle(@problem, ad, placement)
+    narrowed.decide(@problem, decision)
     @explore(narrowed, copy matching)
 
     if hoped.price >= @best_price { return }
-    choices.rule_out(ad, placement)
+    choices.rule_out(decision)
   }
 }
 
-// Of the advertisements whose place in the draft won't do, returns the one with the fewest other
-// placements as good, since a dead end shows soonest there. Returns none if the draft is a real
+// Picks an advertisement whose place in the draft won't do. Returns none if the draft is a real
 // plan.
-fn first_to_settle(problem: Problem, choices: Choices, hoped: Draft) -> (Size, Placement)? {
+fn next_decision(problem: Problem, choices: Choices, hoped: Draft) -> Decision? {
   var doubtful = List<(Size, Placement)>()
   for ad, placed in hoped.placements {
     placement = placed else continue
     if not holds_up(problem, hoped, ad, placement) { doubtful.push((ad, placement)) }
   }
 
-  doubtful.min_by(((ad, placement)) => choices.open[ad].count(it => it.price <= placement.price))
+  // A dead end shows soonest where there are few other placements as good.
+  doubtful.sort_by(((ad, placement)) => choices.open[ad].count(it => it.price <= placement.price))
+
+  // If several count on facing the same page, decide who gets it before deciding where it goes.
+  // Otherwise that contest would be fought again on every page that the article could shift to.
+  for (ad, placement) in doubtful {
+    anchor = placement.faces else continue
+    if hoped.placements.count(it => it?.faces?.index == anchor.index) > 1 {
+      return :face(ad, anchor.index)
+    }
+  }
+
+  doubtful.first().map(((ad, placement)) => Decision.place(ad, placement))
 }
 
 fn holds_up(problem: Problem, hoped: Draft, ad: Size, placement: Placement) -> Bool {
