@@ -101,3 +101,10 @@ pub fn solvable(seed: Int, sheet_sizes: [Int], ad_count: Int) -> Issue {
   rng.shuffle(edit issue.ads)
   issue
 }
+
+// Returns an oversold issue of 64 pages, in which every advertiser also wants to face a review.
+pub fn crowded(seed: Int) -> Issue {
+  var issue = oversold(seed, [16, 16, 32], 21, 20)
+  for edit ad in issue.ads { ad.preferred.push(:facing("review")) }
+  issue
+}

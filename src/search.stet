@@ -1,12 +1,14 @@
 // Finds a plan that keeps more promises than the old module's, by backtracking.
 //
 // Each try makes a Draft from the choices that are still open. If an advertisement's place in the
-// draft won't do, the search settles it there and redrafts the rest around it. When that leads to
-// nothing better than the best plan so far, it comes back, rules that placement out, and goes on.
+// draft won't do, the search takes a decision about it and redrafts the rest around that. When that
+// leads to nothing better than the best plan so far, it comes back, rules the decision out, and
+// goes on.
+import random
 import ./choices { Choices, Decision, Placement, Problem }
 import ./draft { Draft }
 import ./matching { Matching }
-import ./plan { Content, Plan }
+import ./plan { Plan }
 import ./promises { score }
 import ./spreads { page_facing }
 
@@ -15,69 +17,105 @@ pub data Outcome {
   is_finished: Bool,  // False if the tries ran out while a better plan was still possible.
 }
 
-type Search {
-  problem: Problem,
-  best_pages: List<Content>,
-  best_price: Int,
-  tries_left: Size,
-  is_finished: Bool = true,
-}
+// The seed is fixed, so that an issue always gets the same plan.
+type Search { problem: Problem, best: Draft, tries_left: Size, rng: random.Rng = random.new(0) }
 
 pub fn improve(old_plan: Plan, tries: Size) -> Outcome {
   claim if succeeds {
     result.plan.issue == old_plan.issue and result.plan.is_color == old_plan.is_color
   }
 
-  problem = Problem(old_plan)
-  var search = Search {
-    problem,
-    best_pages: old_plan.pages,
-    best_price: problem.prices.of(score(old_plan)),
-    tries_left: tries,
-  }
-
-  search.explore(Choices(problem), Matching(draft.table_size(problem)))
-  plan = Plan.checked(old_plan.issue, old_plan.is_color, search.best_pages)
-  Outcome { plan, is_finished: search.is_finished }
+  var search = Search(Problem(old_plan), old_plan, tries)
+  is_finished = search.run()
+  Outcome { plan: Plan.checked(old_plan.issue, old_plan.is_color, search.best.pages), is_finished }
 }
 
-fn Search.explore(edit self, take choices: Choices, take matching: Matching) {
-  loop {
-    if @tries_left == 0 {
-      @is_finished = false
-      return
+fn Search.new(problem: Problem, to_beat: Plan, tries: Size) -> Search {
+  best = Draft { pages: to_beat.pages, placements: [], price: problem.prices.of(score(to_beat)) }
+  Search { problem, best, tries_left: tries }
+}
+
+// Returns true if it has shown that there's no better plan.
+fn Search.run(edit self) -> Bool {
+  choices = Choices(@problem)
+  var matching = Matching(draft.table_size(@problem))
+  quarter = @tries_left / 4
+  if @explore(copy choices, edit matching, quarter) { return true }
+
+  // Backtracking seldom gets back to its first decisions in a crowded issue. So make short searches
+  // that each keep only some of the best plan, and then try the whole again with less to beat.
+  while @tries_left > quarter {
+    var kept = copy choices
+    share_kept = @rng.float()
+    for ad, placed in @best.placements {
+      if placed is some(placement) and placement.faces is not none and @rng.chance(share_kept) {
+        kept.decide(@problem, :place(ad, placement))
+      }
     }
 
+    _ = @explore(kept, edit matching, 2 * choices.open.size + 1)
+  }
+
+  @explore(choices, edit matching, @tries_left)
+}
+
+// Backtracks with only some of the tries that are left.
+fn Search.explore(
+  edit self,
+  take choices: Choices,
+  edit matching: Matching,
+  max_tries: Size,
+) -> Bool {
+  saved = max(@tries_left - max_tries, 0)
+  @tries_left -= saved
+  is_finished = @backtrack(choices, edit matching)
+  @tries_left += saved
+  is_finished
+}
+
+// Returns false if the tries ran out before it had covered all of these choices.
+fn Search.backtrack(edit self, take choices: Choices, edit matching: Matching) -> Bool {
+  while @tries_left > 0 {
     @tries_left -= 1
-    hoped = Draft.cheapest(@problem, choices, edit matching) else return
-    if hoped.price >= @best_price { return }
+    hoped = Draft.cheapest(@problem, choices, edit matching) else return true
+    if hoped.price >= @best.price { return true }
 
-    decision = next_decision(@problem, choices, hoped) else {
-      @best_pages = hoped.pages
-      @best_price = hoped.price
-      return
+    decision = next_decision(@problem, choices, hoped, edit @rng) else {
+      @best = hoped
+      return true
     }
 
-    var narrowed = copy choices
+    var narrowed = copy choices, branch = copy matching
     narrowed.decide(@problem, decision)
-    @explore(narrowed, copy matching)
-
-    if hoped.price >= @best_price { return }
+    is_covered = @backtrack(narrowed, edit branch)
+    if hoped.price >= @best.price { return true }
+    if not is_covered { return false }
     choices.rule_out(decision)
   }
+
+  false
 }
 
 // Picks an advertisement whose place in the draft won't do. Returns none if the draft is a real
 // plan.
-fn next_decision(problem: Problem, choices: Choices, hoped: Draft) -> Decision? {
+fn next_decision(
+  problem: Problem,
+  choices: Choices,
+  hoped: Draft,
+  edit rng: random.Rng,
+) -> Decision? {
   var doubtful = List<(Size, Placement)>()
   for ad, placed in hoped.placements {
     placement = placed else continue
     if not holds_up(problem, hoped, ad, placement) { doubtful.push((ad, placement)) }
   }
 
-  // A dead end shows soonest where there are few other placements as good.
-  doubtful.sort_by(((ad, placement)) => choices.open[ad].count(it => it.price <= placement.price))
+  // A dead end shows soonest where there are few other placements as good. The noise keeps the
+  // short searches from all making the same mistake.
+  noise = List.filled_by(choices.open.size, _ => rng.between(1, 4))
+  doubtful.sort_by(
+    ((ad, placement)) => noise[ad] * choices.open[ad].count(it => it.price <= placement.price)
+  )
 
   // If several count on facing the same page, decide who gets it before deciding where it goes.
   // Otherwise that contest would be fought again on every page that the article could shift to.
@@ -95,8 +133,7 @@ fn holds_up(problem: Problem, hoped: Draft, ad: Size, placement: Placement) -> B
   across = page_facing(placement.page, problem.page_count()) else return true
   match hoped.pages[across - 1] {
     :ad(other) => placement.faces is none and not problem.issue.are_competitors(ad, other)
-    :article(shown) =>
-      not (placement.faces is some(anchor) and problem.run[anchor.index].article != shown.article)
+    :article(shown) => not (placement.faces is some(anchor) and problem.run[anchor.index] != shown)
     :cover | :filler => placement.faces is none
   }
 }

@@ -1,5 +1,6 @@
 import ./issue { Ad, Article, Issue, Sheet }
 import ./old_module { old_plan }
+import ./plan { Content }
 import ./promises { Score, page_of }
 import ./samples
 
@@ -95,4 +96,20 @@ test "every promise is kept in a full issue where that's possible" {
   for seed in 0..100 {
     expect score(planned(samples.solvable(seed, [4, 16, 16, 8, 4], 16)).plan) == all_met
   }
+}
+
+test "in crowded issues, short searches do better than backtracking alone" {
+  set_time_limit(120s)
+  var with_short_searches = 0, without = 0
+  for seed in 0..6 {
+    before = old_plan(samples.crowded(seed))
+    problem = Problem(before)
+    with_short_searches += problem.prices.of(score(improve(before, 600).plan))
+
+    var plain = Search(problem, before, 600), matching = Matching(draft.table_size(problem))
+    _ = plain.backtrack(Choices(problem), edit matching)
+    without += plain.best.price
+  }
+
+  expect with_short_searches < without
 }
