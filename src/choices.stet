@@ -131,25 +131,28 @@ pub fn Choices.rule_out(edit self, decision: Decision) {
 }
 
 fn Choices.place(edit self, problem: Problem, ad: Size, placement: Placement) {
-  if placement.faces is some(anchor) {
-    for index, edit window in @windows {
-      // The rest of the run needs room before and after the anchor.
-      tightest = anchor.page + index - anchor.index
-      if index >= anchor.index { window.first = max(window.first, tightest) }
-      if index <= anchor.index { window.last = min(window.last, tightest) }
-    }
-  }
+  if placement.faces is some(anchor) { @hold(anchor) }
 
   across = page_facing(placement.page, problem.page_count())
   for other, edit open in @open {
     is_competitor = problem.issue.are_competitors(ad, other)
-    open.retain(
-      it => it.page != placement.page
-        and not (is_competitor and it.page == across)
-        and not (it.faces is some(anchor) and not @windows[anchor.index].has(anchor.page))
-    )
+    open.retain(it => it.page != placement.page and not (is_competitor and it.page == across))
   }
 
   @open[ad] = [placement]
   @is_placed[ad] = true
+}
+
+// Fixes one page of the run. If it can't go there, its window ends up empty.
+pub fn Choices.hold(edit self, anchor: Anchor) {
+  for index, edit window in @windows {
+    // The rest of the run needs room before and after the anchor.
+    tightest = anchor.page + index - anchor.index
+    if index >= anchor.index { window.first = max(window.first, tightest) }
+    if index <= anchor.index { window.last = min(window.last, tightest) }
+  }
+
+  for edit open in @open {
+    open.retain(it => not (it.faces is some(faced) and not @windows[faced.index].has(faced.page)))
+  }
 }

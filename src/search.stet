@@ -4,8 +4,10 @@
 // draft won't do, the search takes a decision about it and redrafts the rest around that. When that
 // leads to nothing better than the best plan so far, it comes back, rules the decision out, and
 // goes on.
+part tidy
+
 import random
-import ./choices { Choices, Decision, Placement, Problem }
+import ./choices { Anchor, Choices, Decision, Placement, Problem }
 import ./draft { Draft }
 import ./matching { Matching }
 import ./plan { Plan }
@@ -18,7 +20,13 @@ pub data Outcome {
 }
 
 // The seed is fixed, so that an issue always gets the same plan.
-type Search { problem: Problem, best: Draft, tries_left: Size, rng: random.Rng = random.new(0) }
+type Search {
+  problem: Problem,
+  best: Draft,
+  tries_left: Size,
+  good_enough: Int = 0,  // It stops looking once it has a plan of this price.
+  rng: random.Rng = random.new(0),
+}
 
 pub fn improve(old_plan: Plan, tries: Size) -> Outcome {
   claim if succeeds {
@@ -27,6 +35,9 @@ pub fn improve(old_plan: Plan, tries: Size) -> Outcome {
 
   var search = Search(Problem(old_plan), old_plan, tries)
   is_finished = search.run()
+
+  search.tries_left = tries
+  search.close_up_articles()
   Outcome { plan: Plan.checked(old_plan.issue, old_plan.is_color, search.best.pages), is_finished }
 }
 
@@ -53,11 +64,14 @@ fn Search.run(edit self) -> Bool {
       }
     }
 
-    _ = @explore(kept, edit matching, 2 * choices.open.size + 1)
+    _ = @explore(kept, edit matching, @short_search_tries())
   }
 
   @explore(choices, edit matching, @tries_left)
 }
+
+// This is enough to decide about every advertisement, and to undo some of that.
+fn Search.short_search_tries(self) -> Size { 2 * @problem.issue.ads.size + 1 }
 
 // Backtracks with only some of the tries that are left.
 fn Search.explore(
@@ -88,7 +102,7 @@ fn Search.backtrack(edit self, take choices: Choices, edit matching: Matching) -
     var narrowed = copy choices, branch = copy matching
     narrowed.decide(@problem, decision)
     is_covered = @backtrack(narrowed, edit branch)
-    if hoped.price >= @best.price { return true }
+    if @best.price <= max(hoped.price, @good_enough) { return true }
     if not is_covered { return false }
     choices.rule_out(decision)
   }

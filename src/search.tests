@@ -1,10 +1,11 @@
-import ./issue { Ad, Article, Issue, Sheet }
+import ./issue { Ad, Article, Issue, Position, Sheet }
 import ./old_module { old_plan }
 import ./plan { Content }
 import ./promises { Score, page_of }
 import ./samples
 
 const all_met = Score { left_out: 0, contracted: 0, preferred: 0 }
+const winter: Str = embed "../examples/winter.json"
 
 fn planned(issue: Issue) -> Outcome { improve(old_plan(issue), 3000) }
 
@@ -112,4 +113,38 @@ test "in crowded issues, short searches do better than backtracking alone" {
   }
 
   expect with_short_searches < without
+}
+
+// A six-page review, which leaves one page spare.
+fn long_review(position: Position) -> Issue {
+  Issue {
+    title: "T",
+    sheets: [Sheet { pages: 8 }],
+    articles: [Article { title: "Novels", kind: "review", pages: 6 }],
+    ads: [Ad { advertiser: "Books", contracted: [position] }],
+  }
+}
+
+test "an article shifts whole, though interrupting it would move fewer pages" {
+  plan = planned(long_review(:facing("review"))).plan
+  expect page_of(plan, 0) == 2 and plan.pages_of_article(0) == [3, 4, 5, 6, 7, 8]
+}
+
+test "an article is interrupted when a promise can't be kept otherwise" {
+  plan = planned(long_review(:page(5))).plan
+  expect page_of(plan, 0) == 5 and plan.pages_of_article(0) == [2, 3, 4, 6, 7, 8]
+}
+
+test "no article moves if the old plan keeps every promise" {
+  before = old_plan(long_review(:back_cover))
+  expect improve(before, 3000).plan.pages == before.pages
+}
+
+test "the example's promises are kept with every article in one piece" {
+  plan = planned(Issue.read(winter)).plan
+  expect score(plan) == Score { ..all_met, preferred: 1 }
+  for article, _ in plan.issue.articles {
+    pages = plan.pages_of_article(article)
+    expect pages[pages.size - 1] - pages[0] == pages.size - 1
+  }
 }

@@ -1,0 +1,96 @@
+// Drafts pay no heed to whether an article's pages are next to each other. This closes up the
+// articles that the best plan interrupts, where that costs no promise.
+part of search
+
+// The pages of the run from `first` to `last`, which are all of one article.
+data Stretch { first: Size, last: Size }
+
+// Takes each interrupted stretch once. If there's an equally good plan that has it in one piece,
+// it's held there from then on.
+fn Search.close_up_articles(edit self) {
+  var held = Choices(@problem), matching = Matching(draft.table_size(@problem))
+  var tidiest = copy @best, untried = stretches(@problem)
+  while untried.find_where(it => interruptions(run_pages(@best), it) > 0) is some(at) {
+    (choices, found) = @join(untried.remove(at), held, edit matching) else continue
+    held = choices
+    @best = found
+
+    // Closing up one article may interrupt others, so the last plan isn't always the tidiest.
+    if untidiness(@problem, @best) < untidiness(@problem, tidiest) { tidiest = copy @best }
+  }
+
+  @best = tidiest
+}
+
+// Returns each whole article, and then each pair of pages for the articles that can't be whole.
+fn stretches(problem: Problem) -> List<Stretch> {
+  var whole = List<Stretch>(), pairs = List<Stretch>()
+  for last, shown in problem.run {
+    length = problem.issue.articles[shown.article].pages
+    if shown.part == length - 1 { whole.push(Stretch { first: last - shown.part, last }) }
+    if shown.part > 0 and length > 2 { pairs.push(Stretch { first: last - 1, last }) }
+  }
+
+  whole + pairs
+}
+
+// Tries the stretch in one piece at each page near where it is, and returns the tidiest plan that's
+// as good as the best, with the choices that hold the stretch there.
+fn Search.join(
+  edit self,
+  stretch: Stretch,
+  held: Choices,
+  edit matching: Matching,
+) -> (Choices, Draft)? {
+  pages = run_pages(@best)
+  span = stretch.last - stretch.first
+  var found = List<(Choices, Draft)>()
+  for start in pages[stretch.first] - 1..=pages[stretch.last] - span + 1 {
+    if @tries_left == 0 { break }
+    var choices = copy held
+    choices.hold(Anchor { index: stretch.first, page: start })
+    choices.hold(Anchor { index: stretch.last, page: start + span })
+    if @find_as_good(copy choices, edit matching) is some(plan) { found.push((choices, plan)) }
+  }
+
+  found.min_by(((_, plan)) => untidiness(@problem, plan))
+}
+
+fn Search.find_as_good(edit self, take choices: Choices, edit matching: Matching) -> Draft? {
+  incumbent = copy @best
+  @best.price += 1
+  @good_enough = incumbent.price
+  _ = @explore(choices, edit matching, @short_search_tries())
+  found = replace(edit @best, incumbent)
+  if found.price <= @good_enough { found } else { none }
+}
+
+// Returns the page that each page of the run is on.
+fn run_pages(plan: Draft) -> List<Int> {
+  var found = List<Int>()
+  for at, content in plan.pages {
+    if content is :article(_) { found.push(at + 1) }
+  }
+
+  found
+}
+
+// Counts the other pages that lie inside a stretch.
+fn interruptions(pages: [Int], stretch: Stretch) -> Int {
+  (pages[stretch.last] - pages[stretch.first]) - (stretch.last - stretch.first)
+}
+
+// What the advertisers lose matters most, then the pages inside articles, and then the shifts.
+fn untidiness(problem: Problem, plan: Draft) -> (Int, Int, Int) {
+  pages = run_pages(plan)
+  var inside = 0, shifted = 0
+  for index, shown in problem.run {
+    if shown.part > 0 {
+      inside += interruptions(pages, Stretch { first: index - 1, last: index })
+    }
+
+    shifted += (pages[index] - problem.pencilled[index]).abs()
+  }
+
+  (plan.price, inside, shifted)
+}
