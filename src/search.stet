@@ -33,12 +33,17 @@ pub fn improve(old_plan: Plan, tries: Size) -> Outcome {
     result.plan.issue == old_plan.issue and result.plan.is_color == old_plan.is_color
   }
 
+  claim if succeeds { score(result.plan) <= score(old_plan) }
+
   var search = Search(Problem(old_plan), old_plan, tries)
   is_finished = search.run()
 
   search.tries_left = tries
   search.close_up_articles()
-  Outcome { plan: Plan.checked(old_plan.issue, old_plan.is_color, search.best.pages), is_finished }
+
+  plan = Plan.checked(old_plan.issue, old_plan.is_color, search.best.pages)
+  if score(plan) > score(old_plan) { panic("the search only accepts a plan with a lower price") }
+  Outcome { plan, is_finished }
 }
 
 fn Search.new(problem: Problem, to_beat: Plan, tries: Size) -> Search {
