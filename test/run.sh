@@ -1,10 +1,15 @@
 #!/bin/sh
-# Runs the built program, $PROGRAM, in an empty folder.
+# Runs the built program, $PROGRAM, with the real Python module, in an empty folder.
 set -eu
 
-echo '{"title": "Winter", "sheets": [{"pages": 4, "color": "outer"}]}' > issue.json
+cp "$(dirname "$0")/../examples/winter.json" issue.json
 "$PROGRAM" issue.json > out
-grep -qF '═ 4 ═' out
+grep -qF 'Contracted positions unmet: 4' out
+grep -qF 'Contracted positions unmet: none' out
+
+# An issue always gets the same plan.
+"$PROGRAM" issue.json > again
+cmp out again
 
 code=0
 "$PROGRAM" missing.json 2> err || code=$?
