@@ -1,11 +1,10 @@
 // One issue of the magazine, as its file describes it: the sheets, the articles and the bookings.
 import json { Json }
-import ./names { Spellings }
+import ./names { Name, Spellings }
 
 pub type Page = Int where it >= 1, "pages are numbered from 1"
 type Length = Int where it >= 1, "an article has at least one page"
 type SheetSize = Int where it is 4 | 8 | 16 | 32, "a folded sheet has 4, 8, 16 or 32 pages"
-pub type Name = Text where not names.key(it).is_empty(), "can't be blank"
 
 // Which sides of a sheet go through the color press.
 pub table ColorSides | has_outer: Bool | has_inner: Bool {
@@ -90,7 +89,7 @@ pub fn Issue.read(source: [u8]) -> Issue {
 
 // Gives each name one spelling throughout, so that the rest of the program can compare with `==`.
 fn Issue.respell_names(edit self) {
-  @title = names.printable(@title)
+  @title = names.cleaned(@title)
 
   var subjects = Spellings {}, advertisers = Spellings {}
   for edit article in @articles {

@@ -2,8 +2,14 @@
 // marks in it, and those mustn't make one advertiser into two.
 import unicode
 
+pub type Name = Text where not key(it).is_empty(), "can't be blank"
+
+pub fn cleaned(name: Name) -> Name {
+  Name.of(printable(name)) else panic("making a name printable doesn't change its key")
+}
+
 // Returns the name on one line, without anything that could steer a terminal.
-pub fn printable(name: Str) -> Text {
+fn printable(name: Str) -> Text {
   var kept = ""
   for char in name.chars {
     if char.is_space() {
@@ -17,7 +23,7 @@ pub fn printable(name: Str) -> Text {
 }
 
 // Two names have the same key if they differ only in case, spacing or invisible characters.
-pub fn key(name: Str) -> Text {
+fn key(name: Str) -> Text {
   var visible = ""
   for char in name.chars {
     if not unicode.is_default_ignorable(char) { visible.push_char(char) }
@@ -33,11 +39,11 @@ pub fn isolated(text: Str) -> Text {
   if is_right_to_left { "\u{2068}{text}\u{2069}" } else { text }
 }
 
-pub data Spellings { by_key: Map<Text, Text> = Map() }
+pub data Spellings { by_key: Map<Text, Name> = Map() }
 
 // Returns the first spelling that was seen of this name.
-pub fn Spellings.usual(edit self, name: Str) -> Text {
-  @by_key.get_or_insert(key(name), printable(name))
+pub fn Spellings.usual(edit self, name: Name) -> Name {
+  @by_key.get_or_insert(key(name), cleaned(name))
 }
 
 expect printable(" two\nlines \u{1b}[31m") == "two lines [31m"

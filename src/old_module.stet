@@ -1,6 +1,7 @@
 // Calls the old Python module, legacy/pageplan.py. old_module.py answers the port.
 import glue
-import ./issue { Issue, Name }
+import ./issue { Issue }
+import ./names { Name }
 import ./plan { Content, Plan }
 
 pub data PressSheet { pages: Int, is_outer_color: Bool, is_inner_color: Bool }

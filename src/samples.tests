@@ -1,6 +1,7 @@
 // Makes up issues for the tests.
 import random { Rng }
-import ./issue { Ad, Article, ColorSides, Issue, Name, Position, Sheet }
+import ./issue { Ad, Article, ColorSides, Issue, Position, Sheet }
+import ./names { Name }
 import ./old_module { old_plan }
 
 fn one_of<T: Copy>(edit rng: Rng, items: [T]) -> T { items[rng.below(items.size)] }
