@@ -22,6 +22,8 @@ pub data Outcome {
 // The seed is fixed, so that an issue always gets the same plan.
 type Search {
   problem: Problem,
+  choices: Choices,    // before any decision
+  matching: Matching,  // solved for those choices, as a head start for each search
   best: Draft,
   tries_left: Size,
   good_enough: Int = 0,  // It stops looking once it has a plan of this price.
@@ -48,20 +50,21 @@ pub fn improve(old_plan: Plan, tries: Size) -> Outcome {
 
 fn Search.new(problem: Problem, to_beat: Plan, tries: Size) -> Search {
   best = Draft { pages: to_beat.pages, placements: [], price: problem.prices.of(score(to_beat)) }
-  Search { problem, best, tries_left: tries }
+  choices = Choices(problem)
+  var matching = Matching(draft.table_size(problem))
+  _ = Draft.cheapest(problem, choices, edit matching)
+  Search { problem, choices, matching, best, tries_left: tries }
 }
 
 // Returns true if it has shown that there's no better plan.
 fn Search.run(edit self) -> Bool {
-  choices = Choices(@problem)
-  var matching = Matching(draft.table_size(@problem))
   quarter = @tries_left / 4
-  if @explore(copy choices, edit matching, quarter) { return true }
+  if @explore(copy @choices, quarter) { return true }
 
   // Backtracking seldom gets back to its first decisions in a crowded issue. So make short searches
   // that each keep only some of the best plan, and then try the whole again with less to beat.
   while @tries_left > quarter {
-    var kept = copy choices
+    var kept = copy @choices
     share_kept = @rng.float()
     for ad, placed in @best.placements {
       if placed is some(placement) and placement.faces is not none and @rng.chance(share_kept) {
@@ -69,31 +72,26 @@ fn Search.run(edit self) -> Bool {
       }
     }
 
-    _ = @explore(kept, edit matching, @short_search_tries())
+    _ = @explore(kept, @short_search_tries())
   }
 
-  @explore(choices, edit matching, @tries_left)
+  @explore(copy @choices, @tries_left)
 }
 
 // This is enough to decide about every advertisement, and to undo some of that.
 fn Search.short_search_tries(self) -> Size { 2 * @problem.issue.ads.size + 1 }
 
 // Backtracks with only some of the tries that are left.
-fn Search.explore(
-  edit self,
-  take choices: Choices,
-  edit matching: Matching,
-  max_tries: Size,
-) -> Bool {
+fn Search.explore(edit self, take choices: Choices, max_tries: Size) -> Bool {
   saved = max(@tries_left - max_tries, 0)
   @tries_left -= saved
-  is_finished = @backtrack(choices, edit matching)
+  is_finished = @backtrack(choices, copy @matching)
   @tries_left += saved
   is_finished
 }
 
 // Returns false if the tries ran out before it had covered all of these choices.
-fn Search.backtrack(edit self, take choices: Choices, edit matching: Matching) -> Bool {
+fn Search.backtrack(edit self, take choices: Choices, take matching: Matching) -> Bool {
   while @tries_left > 0 {
     @tries_left -= 1
     hoped = Draft.cheapest(@problem, choices, edit matching) else return true
@@ -104,9 +102,9 @@ fn Search.backtrack(edit self, take choices: Choices, edit matching: Matching) -
       return true
     }
 
-    var narrowed = copy choices, branch = copy matching
+    var narrowed = copy choices
     narrowed.decide(@problem, decision)
-    is_covered = @backtrack(narrowed, edit branch)
+    is_covered = @backtrack(narrowed, copy matching)
     if @best.price <= max(hoped.price, @good_enough) { return true }
     if not is_covered { return false }
     choices.rule_out(decision)

@@ -107,8 +107,8 @@ test "in crowded issues, short searches do better than backtracking alone" {
     problem = Problem(before)
     with_short_searches += problem.prices.of(score(improve(before, 600).plan))
 
-    var plain = Search(problem, before, 600), matching = Matching(draft.table_size(problem))
-    _ = plain.backtrack(Choices(problem), edit matching)
+    var plain = Search(problem, before, 600)
+    _ = plain.explore(Choices(problem), 600)
     without += plain.best.price
   }
 

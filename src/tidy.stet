@@ -8,10 +8,10 @@ data Stretch { first: Size, last: Size }
 // Takes each interrupted stretch once. If there's an equally good plan that has it in one piece,
 // it's held there from then on.
 fn Search.close_up_articles(edit self) {
-  var held = Choices(@problem), matching = Matching(draft.table_size(@problem))
+  var held = copy @choices
   var tidiest = copy @best, untried = stretches(@problem)
   while untried.find_where(it => interruptions(run_pages(@best), it) > 0) is some(at) {
-    (choices, found) = @join(untried.remove(at), held, edit matching) else continue
+    (choices, found) = @join(untried.remove(at), held) else continue
     held = choices
     @best = found
 
@@ -36,12 +36,7 @@ fn stretches(problem: Problem) -> List<Stretch> {
 
 // Tries the stretch in one piece at each page near where it is, and returns the tidiest plan that's
 // as good as the best, with the choices that hold the stretch there.
-fn Search.join(
-  edit self,
-  stretch: Stretch,
-  held: Choices,
-  edit matching: Matching,
-) -> (Choices, Draft)? {
+fn Search.join(edit self, stretch: Stretch, held: Choices) -> (Choices, Draft)? {
   pages = run_pages(@best)
   span = stretch.last - stretch.first
   var found = List<(Choices, Draft)>()
@@ -50,17 +45,17 @@ fn Search.join(
     var choices = copy held
     choices.hold(Anchor { index: stretch.first, page: start })
     choices.hold(Anchor { index: stretch.last, page: start + span })
-    if @find_as_good(copy choices, edit matching) is some(plan) { found.push((choices, plan)) }
+    if @find_as_good(copy choices) is some(plan) { found.push((choices, plan)) }
   }
 
   found.min_by(((_, plan)) => untidiness(@problem, plan))
 }
 
-fn Search.find_as_good(edit self, take choices: Choices, edit matching: Matching) -> Draft? {
+fn Search.find_as_good(edit self, take choices: Choices) -> Draft? {
   incumbent = copy @best
   @best.price += 1
   @good_enough = incumbent.price
-  _ = @explore(choices, edit matching, @short_search_tries())
+  _ = @explore(choices, @short_search_tries())
   found = replace(edit @best, incumbent)
   if found.price <= @good_enough { found } else { none }
 }
