@@ -1,3 +1,5 @@
+const winter: Str = embed "../examples/winter.json"
+
 // Reads an issue of eight pages that has these fields too.
 fn eight_pages(fields: Str) -> Issue {
   Issue.read(`{"title": "T", "sheets": [{"pages": 8}], ` + fields + "}")
@@ -51,4 +53,12 @@ test "a misspelled competitor, field or position is refused" {
 test "an issue needs sheets that can be folded" {
   expect Issue.read(`{"title": "T", "sheets": []}`) fails Mistake.no_sheets
   expect Issue.read(`{"title": "T", "sheets": [{"pages": 6}]}`) fails json.Error { .. }
+}
+
+test "a damaged file is read or refused, and never panics" (position: u16, new_byte: u8?) {
+  var source = copy winter.bytes
+  at = Int(position) % source.size
+  if new_byte is some(byte) { source[at] = byte } else { source.truncate(at) }
+  issue = Issue.read(source) catch _ { return }
+  expect issue.pencilled_starts().size == issue.articles.size
 }

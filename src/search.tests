@@ -92,6 +92,19 @@ test "no plan of twelve pages is better" {
   for seed in 0..30 { expect_best_possible(samples.oversold(seed, [4, 8], 3, 4)) }
 }
 
+test "no plan is better when everyone wants to face the same articles" {
+  set_time_limit(120s)
+  for seed in 0..30 {
+    var issue = samples.oversold(seed, [4, 8], 4, 3)
+    for edit ad in issue.ads {
+      ad.contracted.push(:facing("Piece 1"))
+      ad.preferred.push(:facing("review"))
+    }
+
+    expect_best_possible(issue)
+  }
+}
+
 test "every promise is kept in a full issue where that's possible" {
   set_time_limit(120s)
   for seed in 0..100 {
