@@ -23,3 +23,20 @@ SPEC.md is a short brief, so these were decided without the owner.
 5. A contracted position is honored or reported as unmet, and so is a preference. An advertisement
    that gets no page is reported too.
 6. The new plan is never worse than the old module's.
+
+## Other rules
+- Names that differ only in case, spacing or invisible marks are the same name, and are shown as they
+  were first spelled. Control characters are dropped.
+- A competitor with no advertisement in the issue is refused, since it's probably misspelled. So is an
+  unknown field, and so are articles that overlap or don't fit as pencilled.
+- An advertiser may face its own advertisement.
+- A promise of a page or an article that the issue lacks isn't an error. It's reported as unmet.
+- An advertisement that's left out has all of its positions reported as unmet.
+- Facing an article means facing any one of its pages. Either page of the center spread meets that
+  position, and the inside front cover is in the front half.
+- Articles may be on the inside covers and the back cover. A page that nothing needs is filler.
+- If the old plan is as good as any, the new plan is the same, and no article shifts.
+- Among equally good plans, the search leans toward fewer pages inside articles, and then smaller
+  shifts. It doesn't promise the fewest, and in a crowded issue filler may be left inside an article.
+- The same file and the same number of tries always give the same plan.
+- Hebrew names are printed between Unicode isolate marks, so that a terminal doesn't swap two pages.

@@ -1,3 +1,84 @@
 # flatplan
 
-Plans the pages of a right-to-left magazine. SPEC.md has the brief, and NOTES.md has the rules.
+Arranges articles and advertisements across the spreads of a magazine that reads from right to left,
+and prints only some of its folded sheets in color. It makes two plans, draws both, and lists what
+each leaves unmet.
+
+- **The old plan** comes from a Python module, legacy/pageplan.py. It works out the color pages, and
+  drops each advertisement into the first gap that suits its color and its competitors.
+- **The new plan** keeps that color map. It backtracks over the positions that were promised, and
+  shifts articles to make them possible.
+
+## Running it
+Building needs Python 3.11 or later and a C compiler. Keep the folder main.foreign beside the program.
+
+    stet build
+    tmp/main examples/winter.json
+
+Part of what that prints is below. The pages run from right to left, and a color page has a double
+border.
+
+    ╔══════ 23 ═══════╗╔══════ 22 ═══════╗   ┌────── 21 ───────┐┌────── 20 ───────┐
+    ║ AD 6, color     ║║ 2/2 story       ║   │ 1/2 story       ││ 1/1 review      │
+    ║ Design Museum   ║║ The Night Bus   ║   │ The Night Bus   ││ Haifa on Film   │
+    ╚═════════════════╝╚═════════════════╝   └─────────────────┘└─────────────────┘
+
+    Advertisements left out: none
+    Contracted positions unmet: none
+    Preferences unmet: 1
+      Ad 3 (Bank Carmel) wanted the back cover, but is on page 2
+    Articles shifted: 4
+      A Late Quartet: from 12-14 to 13-15
+
+The last line of the output says whether the search finished. In a heavily oversold issue it may run
+out of tries, and then prints the best plan it found. `--tries 50000` looks ten times as long. By
+default, 84 oversold pages take up to 2 seconds, 196 take about 10, and 388 about 45.
+
+It exits with 0 when the plans are printed, even if something is unmet, with 2 for a mistake in the
+command or the file, and with 1 if planning or printing fails.
+
+## The issue's file
+    {
+      "title": "Spring",
+      "sheets": [{"pages": 4, "color": "both"}, {"pages": 4}],
+      "articles": [
+        {"title": "White City", "pages": 2},
+        {"title": "Three Novels", "kind": "review", "pages": 2, "starts": 4}
+      ],
+      "ads": [
+        {"advertiser": "Bank Tavor", "color": true, "contracted": ["back_cover"]},
+        {"advertiser": "Bank Carmel", "preferred": [{"facing": "review"}]}
+      ],
+      "competitors": [["Bank Tavor", "Bank Carmel"]]
+    }
+
+- **Sheets** are nested, outermost first, and fold into 4, 8, 16 or 32 pages. `color` names the sides
+  that are printed in color: `neither` (the default), `outer`, `inner` or `both`.
+- **Articles** are in running order. `starts` is the page where the editor pencilled one, if it isn't
+  right after the one before. Page 1 is the front cover.
+- **Ads** take a page each, and are numbered in the file's order. Their `contracted` and `preferred`
+  positions are any of `back_cover`, `inside_front_cover`, `inside_back_cover`, `center_spread`,
+  `front_half`, `left_page`, `right_page`, `{"page": 7}`, and `{"facing": "review"}`, which takes an
+  article's kind or its title.
+- **Competitors** are groups of advertisers who must not share a spread.
+
+## What's proved, checked and tested
+**Checked on every run.** Both plans go through a check before they're printed. It's proved that no
+plan can skip the check, and that one which passes keeps these rules:
+- Every page holds the cover, a page of an article, an advertisement or filler. Each page of each
+  article is there exactly once, and no advertisement is there twice.
+- The articles' pages are in reading order.
+- A color advertisement is on a page that the old module's map has in color.
+- Competitors don't share a spread.
+
+Each run also checks that the new plan is no worse than the old one.
+
+**Proved.** A plan's list of what's unmet has each contracted or preferred position exactly when the
+plan doesn't honor it, and each advertisement exactly when it has no page.
+
+**Only tested.**
+- The color map, against a model that folds and nests the sheets.
+- That the old module and the search produce plans that pass the check.
+- That a finished search has the best plan, against every possible plan for issues of 8 and 12 pages.
+- Keeping articles in one piece, which is a best effort.
+- Reading the file, matching up spellings of a name, the drawing and the wording of the lists.
