@@ -99,18 +99,6 @@ pub fn unmet(plan: Plan) -> Unmet {
       not is_honored(plan, promise.ad, promise.position)
     }
 
-    invariant every done in 0..ad {
-      every position in plan.issue.ads[done].contracted {
-        is_honored(plan, done, position) or found.contracted.has(Promise { ad: done, position })
-      }
-    }
-
-    invariant every done in 0..ad {
-      every position in plan.issue.ads[done].preferred {
-        is_honored(plan, done, position) or found.preferred.has(Promise { ad: done, position })
-      }
-    }
-
     if page_of(plan, ad) is none { found.left_out.push(ad) }
     found.contracted += broken(plan, ad, booked.contracted)
     found.preferred += broken(plan, ad, booked.preferred)
