@@ -29,6 +29,8 @@ SPEC.md is a short brief, so these were decided without the owner.
   were first spelled. Control characters are dropped.
 - A competitor with no advertisement in the issue is refused, since it's probably misspelled. So is an
   unknown field, and so are articles that overlap or don't fit as pencilled.
+- A position that's written twice in one list is one promise. One that's in both of an
+  advertisement's lists counts as a contract and as a preference.
 - An advertiser may face its own advertisement.
 - A promise of a page or an article that the issue lacks isn't an error. It's reported as unmet.
 - An advertisement that's left out has all of its positions reported as unmet.

@@ -72,8 +72,20 @@ pub Mistake is Shown {
 }
 
 pub fn Issue.read(source: [u8]) -> Issue {
+  // No advertisement gains weight by having a promise written twice.
+  claim if succeeds {
+    every ad in result.ads {
+      has_no_repeats(ad.contracted) and has_no_repeats(ad.preferred)
+    }
+  }
+
   var issue = json.decode_strict<Issue>(source)
   issue.respell_names()
+  for edit ad in issue.ads {
+    ad.contracted = without_repeats(ad.contracted)
+    ad.preferred = without_repeats(ad.preferred)
+  }
+
   if issue.sheets.is_empty() { fail Mistake.no_sheets }
   _ = issue.pencilled_starts()
 
@@ -110,6 +122,22 @@ fn Issue.respell_names(edit self) {
 
 fn Position.respell(edit self, edit subjects: Spellings) {
   if self is :facing(subject) { self = :facing(subjects.usual(subject)) }
+}
+
+pub spec fn has_no_repeats<T: Exact>(items: [T]) -> Bool {
+  every later in 0..items.size {
+    every earlier in 0..later { items[earlier] != items[later] }
+  }
+}
+
+fn without_repeats(positions: [Position]) -> List<Position> {
+  claim has_no_repeats(result)
+  claim every position in positions { result.has(position) }
+  claim every position in result { positions.has(position) }
+
+  var kept = List<Position>()
+  for position in positions { kept.push_unique(position) }
+  kept
 }
 
 pub fn Issue.page_count(self) -> Int { @sheets.sum(sheet => sheet.pages) }

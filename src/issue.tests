@@ -42,6 +42,16 @@ test "a name has one spelling however it's typed" {
   expect issue.ads[0].contracted == [:facing("Review")] and issue.ads[1].preferred == [:facing("A")]
 }
 
+test "a position that's written twice in a list is one promise, however it's spelled" {
+  issue = eight_pages(`
+    "ads": [{"advertiser": "A",
+      "contracted": ["back_cover", {"page": 8}, "back_cover"],
+      "preferred": [{"facing": "Review"}, "back_cover", {"facing": " review"}]}]
+    `)
+  expect issue.ads[0].contracted == [:back_cover, :page(8)]
+  expect issue.ads[0].preferred == [:facing("Review"), :back_cover]
+}
+
 test "a misspelled competitor, field or position is refused" {
   expect complaint(`"ads": [{"advertiser": "Tavor"}], "competitors": [["Tavor", "Karmel"]]`)
     == "the competitor Karmel has no advertisement"

@@ -32,6 +32,18 @@ test "a search that's cut short says so" with scenarios {
   })
 }
 
+test "repeating a contract doesn't win a page from someone who has more to lose" with scenarios {
+  source = `
+    {"title": "T", "sheets": [{"pages": 4}], "ads": [
+      {"advertiser": "A", "contracted": ["back_cover", "back_cover", "back_cover"]},
+      {"advertiser": "B", "contracted": ["back_cover", "right_page", {"page": 4}]}]}
+    `
+  with_issue(source, () => {
+    output = run_command("issue.json").stdout
+    expect output.contains("Contracted positions unmet: 1\n  Ad 1 (A) wanted the back cover, but")
+  })
+}
+
 test "a missing or mistaken file is refused" with scenarios {
   with_issue(`{"title": "Winter", "sheets": [{"pages": 6}]}`, () => {
     expect run_command("x")
