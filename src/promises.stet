@@ -1,5 +1,5 @@
 // Judges a plan by what the advertisers were promised.
-import ./issue { Ad, Issue, Position }
+import ./issue { Ad, Issue, Position, has_no_repeats }
 import ./plan { Plan }
 import ./spreads { is_right_page, page_facing, spread_of }
 
@@ -37,6 +37,36 @@ spec fn stands_at(plan: Plan, page: Int, position: Position) -> Bool {
         and (article.title == subject or article.kind == subject)
     }
   }
+}
+
+spec fn count_broken(plan: Plan, ad: Int, positions: [Position]) -> Int {
+  positions.count(position => not is_honored(plan, ad, position))
+}
+
+spec data Losses { left_out: Int, contracted: Int, preferred: Int }
+
+// Counts what the first `ad_count` advertisements lose, from the pages and the bookings alone.
+spec fn losses(plan: Plan, ad_count: Int) -> Losses {
+  require 0 <= ad_count <= plan.issue.ads.size
+
+  ads = range_list(0, ad_count)
+  Losses {
+    left_out: ads.count(ad => not plan.pages.any(it => it is :ad(placed) and placed == ad)),
+    contracted: ads.sum(ad => count_broken(plan, ad, plan.issue.ads[ad].contracted)),
+    preferred: ads.sum(ad => count_broken(plan, ad, plan.issue.ads[ad].preferred)),
+  }
+}
+
+// A plan may only lose more of one thing if it loses less of something that matters more.
+pub spec fn is_no_worse(plan: Plan, than: Plan) -> Bool {
+  (now, was) = (losses(plan, plan.issue.ads.size), losses(than, than.issue.ads.size))
+  if now.left_out != was.left_out { return now.left_out < was.left_out }
+  if now.contracted != was.contracted { return now.contracted < was.contracted }
+  now.preferred <= was.preferred
+}
+
+spec fn Unmet.sizes(self) -> Losses {
+  Losses { left_out: @left_out.size, contracted: @contracted.size, preferred: @preferred.size }
 }
 
 // Where an advertisement is. `facing` is the index of the article across the spread, if any.
@@ -89,6 +119,29 @@ pub fn unmet(plan: Plan) -> Unmet {
   // No advertisement is dropped in silence.
   claim every ad, _ in plan.issue.ads { result.left_out.has(ad) != plan.pages.has(:ad(ad)) }
 
+  // Nothing else is listed.
+  claim every ad in result.left_out { ad < plan.issue.ads.size }
+  claim every promise in result.contracted {
+    plan.issue.ads.get(promise.ad) is some(booked) and booked.contracted.has(promise.position)
+  }
+
+  claim every promise in result.preferred {
+    plan.issue.ads.get(promise.ad) is some(booked) and booked.preferred.has(promise.position)
+  }
+
+  // Nothing is listed twice, if it wasn't booked twice. `Issue.read` sees to that.
+  claim has_no_repeats(result.left_out)
+  claim if every ad in plan.issue.ads { has_no_repeats(ad.contracted) } {
+    has_no_repeats(result.contracted)
+  }
+
+  claim if every ad in plan.issue.ads { has_no_repeats(ad.preferred) } {
+    has_no_repeats(result.preferred)
+  }
+
+  // Each list is as long as the count of what's lost.
+  claim result.sizes() == losses(plan, plan.issue.ads.size)
+
   var found = Unmet { left_out: [], contracted: [], preferred: [] }
   for ad, booked in plan.issue.ads {
     invariant every promise in found.contracted {
@@ -98,6 +151,20 @@ pub fn unmet(plan: Plan) -> Unmet {
     invariant every promise in found.preferred {
       not is_honored(plan, promise.ad, promise.position)
     }
+
+    invariant every earlier in found.left_out { earlier < ad }
+    invariant every promise in found.contracted { promise.ad < ad }
+    invariant every promise in found.preferred { promise.ad < ad }
+    invariant has_no_repeats(found.left_out)
+    invariant if every it in plan.issue.ads { has_no_repeats(it.contracted) } {
+      has_no_repeats(found.contracted)
+    }
+
+    invariant if every it in plan.issue.ads { has_no_repeats(it.preferred) } {
+      has_no_repeats(found.preferred)
+    }
+
+    invariant found.sizes() == losses(plan, ad)
 
     if page_of(plan, ad) is none { found.left_out.push(ad) }
     found.contracted += broken(plan, ad, booked.contracted)
@@ -113,10 +180,18 @@ fn broken(plan: Plan, ad: Size, positions: [Position]) -> List<Promise> {
     is_honored(plan, ad, position) or result.has(Promise { ad, position })
   }
 
+  claim every promise in result { promise.ad == ad and positions.has(promise.position) }
+  claim if has_no_repeats(positions) { has_no_repeats(result) }
+  claim result.size == count_broken(plan, ad, positions)
+
   positions.map(position => Promise { ad, position }).filter(promise => not honors(plan, promise))
 }
 
 pub fn score(plan: Plan) -> Score {
+  spec lost = losses(plan, plan.issue.ads.size)
+  claim result.left_out == lost.left_out
+  claim result.contracted == lost.contracted and result.preferred == lost.preferred
+
   found = unmet(plan)
   Score {
     left_out: found.left_out.size,

@@ -61,3 +61,23 @@ test "a contract outweighs any preferences, and a page outweighs any contracts" 
   expect Score { ..one_contract, contracted: 9 }
     < Score { left_out: 1, contracted: 0, preferred: 0 }
 }
+
+test "each advertisement's losses are listed once, in the file's order, and counted" {
+  issue = Issue {
+    title: "T",
+    sheets: [Sheet { pages: 4 }],
+    ads: [
+      Ad { advertiser: "A", contracted: [:back_cover, :page(4)], preferred: [:back_cover] },
+      Ad { advertiser: "B", contracted: [:back_cover] },
+      Ad { advertiser: "A", contracted: [:back_cover], preferred: [:left_page] },
+    ],
+  }
+
+  plan = Plan.checked(issue, List.filled(4, false), [:cover, :filler, :ad(2), :filler])
+  found = unmet(plan)
+  expect found.left_out == [0, 1]
+  expect found.contracted.map(it => (it.ad, it.position))
+    == [(0, :back_cover), (0, :page(4)), (1, :back_cover), (2, :back_cover)]
+  expect found.preferred == [Promise { ad: 0, position: :back_cover }]
+  expect score(plan) == Score { left_out: 2, contracted: 4, preferred: 1 }
+}

@@ -11,7 +11,7 @@ import ./choices { Anchor, Choices, Decision, Placement, Problem }
 import ./draft { Draft }
 import ./matching { Matching }
 import ./plan { Plan }
-import ./promises { score }
+import ./promises { is_no_worse, score }
 import ./spreads { page_facing }
 
 pub data Outcome {
@@ -36,6 +36,7 @@ pub fn improve(old_plan: Plan, tries: Size) -> Outcome {
   }
 
   claim if succeeds { score(result.plan) <= score(old_plan) }
+  claim if succeeds { is_no_worse(result.plan, old_plan) }
 
   var search = Search(Problem(old_plan), old_plan, tries)
   is_finished = search.run()
