@@ -32,6 +32,16 @@ pub NoSuchColorPage is Shown {
 pub fn old_plan(issue: Issue) -> Plan {
   claim if succeeds { result.issue == issue }
 
+  // The plan is the one that the module made, and has just the color pages that the module named.
+  claim if succeeds {
+    last OldModule.first_gaps returned pages and result.pages == pages
+  }
+
+  claim if succeeds {
+    last OldModule.color_pages returned named
+      and every at, is_color in result.is_color { is_color == named.has(at + 1) }
+  }
+
   page_count = issue.page_count()
   color_pages = OldModule.color_pages(issue.sheets.map(sheet => PressSheet {
     pages: sheet.pages,
@@ -40,7 +50,9 @@ pub fn old_plan(issue: Issue) -> Plan {
   }))
 
   var is_color = List.filled(page_count, false)
-  for page in color_pages {
+  for done, page in color_pages {
+    invariant every at, is_named in is_color { is_named == color_pages[..done].has(at + 1) }
+
     if not (1 <= page <= page_count) { fail NoSuchColorPage { page } }
     is_color[page - 1] = true
   }

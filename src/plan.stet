@@ -95,6 +95,15 @@ pub fn Plan.checked(issue: Issue, is_color: [Bool], pages: [Content]) -> Plan {
     result.issue == issue and result.is_color == is_color and result.pages == pages
   }
 
+  // It refuses no plan that keeps the rules.
+  claim succeeds
+    == (pages.size == issue.page_count()
+      and is_color.size == pages.size
+      and is_accounted_for(issue, pages)
+      and is_in_reading_order(pages)
+      and has_color_where_needed(issue, is_color, pages)
+      and keeps_competitors_apart(issue, pages))
+
   if pages.size != issue.page_count() or is_color.size != pages.size { fail BrokenRule.unaccounted }
   check_accounted_for(issue, pages)
   check_reading_order(pages)

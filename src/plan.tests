@@ -62,3 +62,21 @@ test "an advertiser may face itself, but not its competitor" {
   _ = check([:cover, :ad(0), :ad(2), long_1, long_2, short, :filler, :filler])
   expect check(with_swap(2, 4)) fails BrokenRule.competitors
 }
+
+test "being in two groups doesn't make the rest of those groups competitors" {
+  issue = Issue {
+    title: "T",
+    sheets: [Sheet { pages: 4 }],
+    ads: ["Bank", "Bank and Insurer", "Insurer"].map(advertiser => Ad { advertiser }),
+    competitors: [["Bank", "Bank and Insurer"], ["Bank and Insurer", "Insurer"]],
+  }
+
+  black = List.filled(4, false)
+  _ = Plan.checked(issue, black, [:cover, :ad(0), :ad(2), :ad(1)])
+  expect Plan.checked(issue, black, [
+    :cover,
+    :ad(1),
+    :ad(each(0, 2)),
+    :filler,
+  ]) fails BrokenRule.competitors
+}
