@@ -57,6 +57,30 @@ pub fn oversold(seed: Int, sheet_sizes: [Int], spare: Int, ad_count: Int) -> Iss
   issue
 }
 
+// Returns an oversold issue with its own groups of competitors, which often overlap. In some, many
+// advertisers also want to face the same few articles, or to be on the same spread.
+pub fn tangled(seed: Int, sheet_sizes: [Int], spare: Int, ad_count: Int) -> Issue {
+  var issue = oversold(seed, sheet_sizes, spare, ad_count), rng = random.new(seed + 1)
+  var booked = List<Name>()
+  for ad in issue.ads { booked.push_unique(ad.advertiser) }
+  issue.competitors = List.filled_by(rng.below(6), _ => booked.filter(_ => rng.chance(0.5)))
+
+  in_demand: List<Position> = [
+    :facing(one_of(edit rng, kinds)),
+    :facing("Piece {rng.below(issue.articles.size + 1)}"),
+    :center_spread,
+  ]
+  demand = rng.float() / 2.0
+  for edit ad in issue.ads {
+    for position in in_demand {
+      if rng.chance(demand) { ad.contracted.push_unique(position) }
+      if rng.chance(demand) { ad.preferred.push_unique(position) }
+    }
+  }
+
+  issue
+}
+
 // Returns a fully booked issue whose promises can all be kept, since they're read off a hidden
 // plan.
 pub fn solvable(seed: Int, sheet_sizes: [Int], ad_count: Int) -> Issue {

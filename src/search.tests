@@ -1,4 +1,5 @@
 import ./issue { Ad, Article, Issue, Position, Sheet }
+import ./model
 import ./old_module { old_plan }
 import ./plan { Content }
 import ./promises { Score, page_of }
@@ -76,8 +77,11 @@ fn expect_best_possible(issue: Issue) {
   var pages: List<Content> = [:cover]
   outcome = planned(issue)
   expect outcome.is_finished
-  expect score(outcome.plan)
-    == best_possible(before, edit pages, before.pages.filter(it => it is :article(_)))
+  best = best_possible(before, edit pages, before.pages.filter(it => it is :article(_)))
+  expect score(outcome.plan) == best
+
+  // This checks the model, which stands in for `best_possible` on larger issues.
+  expect model.best_score(issue, before.is_color) == best
 }
 
 type Few = Int where 0 <= it <= 4
@@ -103,6 +107,44 @@ test "no plan is better when everyone wants to face the same articles" {
 
     expect_best_possible(issue)
   }
+}
+
+test "no small plan is better when groups of competitors overlap" {
+  set_time_limit(120s)
+  for seed in 0..60 { expect_best_possible(samples.tangled(seed, [8], 4, 4)) }
+}
+
+// Returns whether the search finished. If it did, its plan has to be as good as the model's.
+fn finishes_with_the_best(issue: Issue) -> Bool {
+  outcome = planned(issue)
+  best = model.best_score(issue, outcome.plan.is_color)
+  expect if outcome.is_finished { score(outcome.plan) == best } else { score(outcome.plan) >= best }
+  outcome.is_finished
+}
+
+type Several = Int where 0 <= it <= 7
+
+test "no plan of up to 36 pages beats a finished search" (
+  seed: u32,
+  inner: Sheet,
+  spare: Several,
+  ad_count: Several,
+) {
+  set_time_limit(120s)
+  _ = finishes_with_the_best(samples.tangled(seed, [4, inner.pages], spare, ad_count))
+}
+
+// Some of these need far more tries. Counting the rest shows that they aren't all let off that way.
+test "no plan beats a finished search when there's hardly room between competitors" {
+  set_time_limit(120s)
+  issues = List.filled_by(100, seed => samples.tangled(seed, [4, 8], 7, 7))
+  expect issues.count(finishes_with_the_best) >= 80
+}
+
+test "no plan of 48 pages and ten advertisements beats a finished search" {
+  set_time_limit(120s)
+  issues = List.filled_by(5, seed => samples.tangled(seed, [4, 32, 8, 4], 10, 10))
+  expect issues.count(finishes_with_the_best) >= 4
 }
 
 test "every promise is kept in a full issue where that's possible" {
