@@ -37,6 +37,9 @@ pub fn improve(old_plan: Plan, tries: Size) -> Outcome {
 
   claim if succeeds { score(result.plan) <= score(old_plan) }
   claim if succeeds { is_no_worse(result.plan, old_plan) }
+  claim if succeeds {
+    last Search.run returned is_finished and result.is_finished == is_finished
+  }
 
   var search = Search(Problem(old_plan), old_plan, tries)
   is_finished = search.run()
@@ -59,6 +62,10 @@ fn Search.new(problem: Problem, to_beat: Plan, tries: Size) -> Search {
 
 // Returns true if it has shown that there's no better plan.
 fn Search.run(edit self) -> Bool {
+  // Only a search of all the choices can show that, and not one of the short ones.
+  claim last Search.explore(_, searched, _) returned _ and searched == old @choices
+  claim last Search.explore returned is_covered and result == is_covered
+
   quarter = @tries_left / 4
   if @explore(copy @choices, quarter) { return true }
 

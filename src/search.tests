@@ -147,6 +147,44 @@ test "no plan of 48 pages and ten advertisements beats a finished search" {
   expect issues.count(finishes_with_the_best) >= 4
 }
 
+test "a search that runs out of tries at any stage doesn't say that it finished" {
+  set_time_limit(120s)
+  var cut_short = 0, finished_late = 0
+  for seed in 0..40 {
+    before = old_plan(samples.tangled(seed, [4, 8, 4], 5, 5))
+    best = model.best_score(before.issue, before.is_color)
+    for tries in [0, 1, 2, 3, 4, 5, 8, 12, 20, 40, 80, 160] {
+      var search = Search(Problem(before), before, tries)
+      is_finished = search.run()
+      found = score(Plan.checked(before.issue, before.is_color, search.best.pages))
+      expect found == best or not is_finished
+      expect improve(before, tries).is_finished == is_finished
+
+      var first_stage = Search(Problem(before), before, tries)
+      if is_finished and not first_stage.explore(Choices(Problem(before)), tries / 4) {
+        finished_late += 1
+      }
+
+      if tries >= 4 and found != best { cut_short += 1 }
+    }
+  }
+
+  // Both of the ways that the last stage can end were reached.
+  expect cut_short > 0 and finished_late > 0
+}
+
+test "the old plan is kept whenever no plan is better" {
+  var kept = 0
+  for seed in 0..300 {
+    before = old_plan(samples.tangled(seed, [4, 8], 3, 2))
+    if score(before) != model.best_score(before.issue, before.is_color) { continue }
+    expect improve(before, 3000).plan.pages == before.pages
+    kept += 1
+  }
+
+  expect kept >= 30
+}
+
 test "every promise is kept in a full issue where that's possible" {
   set_time_limit(120s)
   for seed in 0..100 {
