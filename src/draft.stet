@@ -6,6 +6,8 @@
 import ./choices { Choices, Placement, Problem }
 import ./matching { Costs, Matching }
 import ./plan { Content }
+import ./promises { Spot }
+import ./spreads { page_facing }
 
 pub data Draft {
   pages: List<Content>,
@@ -68,6 +70,22 @@ pub fn Draft.cheapest(problem: Problem, choices: Choices, edit matching: Matchin
   }
 
   draft
+}
+
+// Returns the price of what these pages lose. That can be less than the draft's own price, since an
+// advertisement may face the article that it wanted without having counted on it.
+pub fn Draft.real_price(self, problem: Problem) -> Int {
+  var total = 0
+  for ad, placed in @placements { total += problem.price(ad, placed.map(it => @spot(it.page))) }
+  total
+}
+
+fn Draft.spot(self, page: Int) -> Spot {
+  if page_facing(page, @pages.size) is some(across) and @pages[across - 1] is :article(shown) {
+    Spot { page, facing: shown.article }
+  } else {
+    Spot { page, facing: none }
+  }
 }
 
 pub fn table_size(problem: Problem) -> Size { problem.issue.ads.size + problem.page_count() - 1 }

@@ -106,7 +106,7 @@ fn Search.backtrack(edit self, take choices: Choices, take matching: Matching) -
     if hoped.price >= @best.price { return true }
 
     decision = next_decision(@problem, choices, hoped, edit @rng) else {
-      @best = hoped
+      @best = Draft { ..hoped, price: hoped.real_price(@problem) }
       return true
     }
 

@@ -208,6 +208,28 @@ test "in crowded issues, short searches do better than backtracking alone" {
   expect with_short_searches < without
 }
 
+// Checks that the best plan's price is what it really loses, and that closing up doesn't add to it.
+fn expect_no_promise_lost_to_tidying(issue: Issue, tries: Size) {
+  before = old_plan(issue)
+  var search = Search(Problem(before), before, tries)
+  _ = search.run()
+  untidied = score(Plan.checked(issue, before.is_color, search.best.pages))
+  expect score(improve(before, tries).plan) <= untidied
+  expect search.best.price == search.problem.prices.of(untidied)
+}
+
+test "closing up keeps a contract to face an article that a short search met only by luck" {
+  expect_no_promise_lost_to_tidying(samples.tangled(3, [4, 16], 6, 6), each(12, 20, 40))
+}
+
+test "closing up articles costs no promise, however few tries there are" {
+  set_time_limit(120s)
+  for seed in 0..200 {
+    issue = samples.tangled(seed, [4, 8 + 8 * (seed % 2)], 3 + seed % 4, 3 + seed % 5)
+    for tries in [4, 12, 20, 80] { expect_no_promise_lost_to_tidying(issue, tries) }
+  }
+}
+
 // A six-page review, which leaves one page spare.
 fn long_review(position: Position) -> Issue {
   Issue {

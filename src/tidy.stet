@@ -8,6 +8,8 @@ data Stretch { first: Size, last: Size }
 // Takes each interrupted stretch once. If there's an equally good plan that has it in one piece,
 // it's held there from then on.
 fn Search.close_up_articles(edit self) {
+  claim @best.price <= old @best.price
+
   var held = copy @choices
   var tidiest = copy @best, untried = stretches(@problem)
   while untried.find_where(it => interruptions(run_pages(@best), it) > 0) is some(at) {
