@@ -1,5 +1,6 @@
 import ./issue { Ad, Article, Issue, Position, Sheet }
 import ./model
+import ./names { Name }
 import ./old_module { old_plan }
 import ./plan { Content }
 import ./promises { Score, page_of }
@@ -248,6 +249,78 @@ test "an article shifts whole, though interrupting it would move fewer pages" {
 test "an article is interrupted when a promise can't be kept otherwise" {
   plan = planned(long_review(:page(5))).plan
   expect page_of(plan, 0) == 5 and plan.pages_of_article(0) == [2, 3, 4, 6, 7, 8]
+}
+
+// Plans eight pages for articles A, B and so on, each given as its first page and its length, and
+// an advertisement for each contract. Returns pages 2 to 8, with a number for an advertisement.
+fn layout(articles: [(Int, Int)], contracts: [Position]) -> Text {
+  titles: List<Name> = ["A", "B", "C"]
+  issue = Issue {
+    title: "T",
+    sheets: [Sheet { pages: 8 }],
+    articles: List.filled_by(articles.size, at => Article {
+      title: titles[at],
+      starts: articles[at].0,
+      pages: articles[at].1,
+    }),
+    ads: contracts.map(position => Ad { advertiser: "Books", contracted: [position] }),
+  }
+
+  var shown = ""
+  for content in planned(issue).plan.pages[1..] {
+    match content {
+      :article(page) => shown.add(titles[page.article])
+      :ad(ad) => shown.add_int(ad + 1)
+      :cover | :filler => shown.add(".")
+    }
+  }
+
+  shown
+}
+
+// In each of these, every other plan that keeps the contracts has more pages inside an article, or
+// as many and larger shifts.
+test "articles shift no further than a contract needs" {
+  expect layout([(2, 1), (3, 1), (5, 1)], [:facing("A")]) == "A1BC..."
+  expect layout([(3, 1), (4, 4)], [:facing("B")]) == ".A1BBBB"
+}
+
+test "an article that has to be interrupted keeps as near as it can to where it was pencilled" {
+  expect layout([(3, 5)], [:page(6)]) == ".AAA1AA"
+  expect layout([(2, 5)], [:page(4)]) == "AA1AAA."
+}
+
+test "an article that has to be interrupted once isn't interrupted twice" {
+  expect layout([(2, 5)], [:facing("A"), :page(5)]) == "1AA2AAA"
+}
+
+test "untidiness is the price, then the pages inside articles, then the shifts either way" {
+  problem = Problem(old_plan(Issue {
+    title: "T",
+    sheets: [Sheet { pages: 8 }],
+    articles: [Article { title: "A", pages: 2, starts: 3 }, Article { title: "B", pages: 1 }],
+  }))
+
+  run = problem.run.map(shown => Content.article(shown))
+  pages: List<Content> = [:cover, run[0], :filler, :filler, run[1], :filler, :filler, run[2]]
+  expect untidiness(problem, Draft { pages, placements: [], price: 7 }) == (7, 2, 1 + 1 + 3)
+}
+
+// Closing up is a best effort, and may gain nothing in one issue, so this adds up several.
+test "articles are closed up even after the search has used all of its tries" {
+  set_time_limit(120s)
+  var inside_before = 0, inside_after = 0
+  for seed in 0..3 {
+    before = old_plan(samples.crowded(seed))
+    var search = Search(Problem(before), before, 300)
+    expect not search.run() and search.tries_left == 0
+
+    tidied = Draft { ..search.best, pages: improve(before, 300).plan.pages }
+    inside_before += untidiness(search.problem, search.best).1
+    inside_after += untidiness(search.problem, tidied).1
+  }
+
+  expect inside_after < inside_before
 }
 
 test "no article moves if the old plan keeps every promise" {
