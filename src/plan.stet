@@ -173,10 +173,16 @@ fn check_ads(issue: Issue, is_color: [Bool], pages: [Content]) {
 
 // Returns the numbers of the pages that an article is on.
 pub fn Plan.pages_of_article(self, article: Size) -> List<Int> {
+  claim result == range_list(1, @pages.size + 1).filter(page => @is_on_page(article, page))
+
   var found = List<Int>()
   for at, content in @pages {
     if content is :article(shown) and shown.article == article { found.push(at + 1) }
   }
 
   found
+}
+
+pub spec fn Plan.is_on_page(self, article: Int, page: Int) -> Bool {
+  @pages.get(page - 1) is some(:article(shown)) and shown.article == article
 }

@@ -40,15 +40,50 @@ fn section(heading: Str, plan: Plan) -> Text {
 }
 
 fn shifts(old_plan: Plan, new_plan: Plan) -> List<Text> {
-  var lines = List<Text>()
-  for index, article in old_plan.issue.articles {
+  shifted_articles(old_plan, new_plan).map(index => {
     (from, to) = (old_plan.pages_of_article(index), new_plan.pages_of_article(index))
-    if from != to {
-      lines.push("{isolated(article.title)}: from {ranges(from)} to {ranges(to)}")
+    "{isolated(old_plan.issue.articles[index].title)}: from {ranges(from)} to {ranges(to)}"
+  })
+}
+
+// True if the article has left a page or come to one, whichever of its pages that is.
+spec fn has_moved(old_plan: Plan, new_plan: Plan, article: Int) -> Bool {
+  any page in 1..=old_plan.pages.size {
+    old_plan.is_on_page(article, page) != new_plan.is_on_page(article, page)
+  }
+}
+
+fn shifted_articles(old_plan: Plan, new_plan: Plan) -> List<Size> {
+  require old_plan.pages.size == new_plan.pages.size
+  claim result == range_list(0, old_plan.issue.articles.size)
+    .filter(article => has_moved(old_plan, new_plan, article))
+
+  var found = List<Size>()
+  for article, _ in old_plan.issue.articles {
+    invariant found == range_list(0, article).filter(it => has_moved(old_plan, new_plan, it))
+
+    (from, to) = (old_plan.pages_of_article(article), new_plan.pages_of_article(article))
+    prove every page in 1..=old_plan.pages.size {
+      from.has(page) == old_plan.is_on_page(article, page)
     }
+
+    prove every page in 1..=old_plan.pages.size {
+      to.has(page) == new_plan.is_on_page(article, page)
+    }
+
+    prove if not has_moved(old_plan, new_plan, article) { from == to } by {
+      filter_same(
+        range_list(1, old_plan.pages.size + 1),
+        page => old_plan.is_on_page(article, page),
+        page => new_plan.is_on_page(article, page),
+      )
+    }
+
+    prove (from != to) == has_moved(old_plan, new_plan, article)
+    if from != to { found.push(article) }
   }
 
-  lines
+  found
 }
 
 // Writes rising page numbers as in "2, 4-6".

@@ -1,5 +1,6 @@
 import ./issue { Ad, Article, Sheet }
 import ./old_module { old_plan }
+import ./plan { ArticlePage, Content }
 
 fn plan_of(ads: [Ad]) -> Plan {
   old_plan(Issue {
@@ -49,6 +50,25 @@ test "each thing that's unmet has a line" {
       `  Ad 3 (Books) wanted to face "reveiw" (there's no such article), but is on page 3`,
       "  Ad 3 (Books) wanted page 5 (there's no such page), but is on page 3",
     ]
+}
+
+// Returns a plan of eight pages that has a three-page essay on these.
+fn essay_on(numbers: [Int]) -> Plan {
+  var pages = [Content.cover] + List.filled(7, Content.filler)
+  for part, number in numbers {
+    pages[number - 1] = :article(ArticlePage { article: 0, part })
+  }
+
+  articles: List<Article> = [Article { title: "Essay", pages: 3 }]
+  issue = Issue { title: "T", sheets: [Sheet { pages: 8 }], articles }
+  Plan.checked(issue, List.filled(8, false), pages)
+}
+
+test "an article has shifted if any one of its pages has" {
+  expect shifts(essay_on([3, 4, 5]), essay_on([3, 4, 5])).is_empty()
+  expect shifts(essay_on([3, 4, 5]), essay_on([2, 4, 5])) == ["Essay: from 3-5 to 2, 4-5"]
+  expect shifts(essay_on([3, 4, 5]), essay_on([3, 4, 6])) == ["Essay: from 3-5 to 3-4, 6"]
+  expect shifts(essay_on([3, 4, 6]), essay_on([3, 5, 6])) == ["Essay: from 3-4, 6 to 3, 5-6"]
 }
 
 expect ranges([2, 4, 5, 6, 9, 10]) == "2, 4-6, 9-10"
