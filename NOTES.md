@@ -41,4 +41,5 @@ SPEC.md is a short brief, so these were decided without the owner.
 - Among equally good plans, the search leans toward fewer pages inside articles, and then smaller
   shifts. It doesn't promise the fewest, and in a crowded issue filler may be left inside an article.
 - The same file and the same number of tries always give the same plan.
-- Hebrew names are printed between Unicode isolate marks, so that a terminal doesn't swap two pages.
+- Hebrew and Arabic names in the drawings and lists are printed between Unicode isolate marks, so that
+  a terminal doesn't swap two pages. An error message has just one name, and puts it in quotes.

@@ -19,6 +19,7 @@ fn lists(ads: [Ad]) -> List<Text> {
 
 test "the header lists the color pages" {
   expect header(plan_of([])) == "Winter: 4 pages\nColor pages (in a double border): 1, 4\n"
+  expect header(essay_on([2, 3, 4])) == "T: 8 pages\nColor pages (in a double border): none\n"
 }
 
 test "a plan that meets everything says so" {
@@ -50,6 +51,32 @@ test "each thing that's unmet has a line" {
       `  Ad 3 (Books) wanted to face "reveiw" (there's no such article), but is on page 3`,
       "  Ad 3 (Books) wanted page 5 (there's no such page), but is on page 3",
     ]
+}
+
+test "each position has its own words" {
+  issue = plan_of([]).issue
+  positions: List<Position> = [
+    :back_cover,
+    :inside_front_cover,
+    :inside_back_cover,
+    :center_spread,
+    :front_half,
+    :left_page,
+    :right_page,
+    :page(4),
+    :facing("Poems"),
+  ]
+  expect positions.map(position => wording(issue, position)) == [
+    "the back cover",
+    "the inside front cover",
+    "the inside back cover",
+    "the center spread",
+    "the front half",
+    "a left page",
+    "a right page",
+    "page 4",
+    `to face "Poems"`,
+  ]
 }
 
 // Returns a plan of eight pages that has a three-page essay on these.
