@@ -1,5 +1,6 @@
 // These tests run the real main on a simulated machine.
 import server/scenarios { CommandResult, run_command }
+import ./old_module { OldModule }
 
 fn with_issue(source: Str, scene: fn()) {
   scenarios.run(main, autostart: false, files: [("issue.json", source)], scene)
@@ -53,6 +54,19 @@ test "a missing or mistaken file is refused" with scenarios {
       stderr: "flatplan: issue.json: \"sheets[0].pages\": a folded sheet has 4, 8, 16 or 32 pages\n",
     }
   })
+}
+
+test "if the old module breaks a rule, no plan is printed and it exits with 1" with scenarios {
+  with_issue(
+    `{"title": "T", "sheets": [{"pages": 4}], "ads": [{"advertiser": "A", "color": true}]}`,
+    () => {
+      OldModule.first_gaps.answer_next([:cover, :ad(0), :filler, :filler])
+      expect run_command("issue.json") == CommandResult {
+        exit_code: 1,
+        stderr: "flatplan: the old module failed: a color advertisement is on a black-and-white page\n",
+      }
+    },
+  )
 }
 
 // Returns the names that a line has between isolate marks. It expects that the marks are paired,

@@ -38,5 +38,11 @@ class FirstGaps(unittest.TestCase):
         plan = make_plan(4, [], [], ads, [["A", "B"]])
         self.assertEqual(plan, {1: COVER, 2: ("ad", 0), 3: ("ad", 2), 4: ("ad", 1)})
 
+    def test_an_advertiser_in_two_groups_avoids_both_of_them(self):
+        groups = [["A", "B"], ["B", "C"]]
+        for rival in "AC":
+            plan = make_plan(4, [], [], [(rival, False), ("B", False)], groups)
+            self.assertEqual(plan, {1: COVER, 2: ("ad", 0), 4: ("ad", 1)})
+
 
 unittest.main()

@@ -15,3 +15,9 @@ code=0
 "$PROGRAM" missing.json 2> err || code=$?
 test "$code" = 2
 grep -qF 'no such file or folder' err
+
+# Plans that couldn't be written don't count as printed.
+code=0
+"$PROGRAM" issue.json > /dev/full 2> err || code=$?
+test "$code" = 1
+grep -qF 'the output is incomplete' err
