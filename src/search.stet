@@ -30,7 +30,8 @@ type Search {
   rng: random.Rng = random.new(0),
 }
 
-pub fn improve(old_plan: Plan, tries: Size) -> Outcome {
+// It may use no port, such as the clock or fresh random numbers, so its plan depends only on these.
+pub fn improve(old_plan: Plan, tries: Size) -> Outcome uses nothing {
   claim if succeeds {
     result.plan.issue == old_plan.issue and result.plan.is_color == old_plan.is_color
   }
