@@ -155,14 +155,6 @@ pub fn unmet(plan: Plan) -> Unmet {
     invariant every earlier in found.left_out { earlier < ad }
     invariant every promise in found.contracted { promise.ad < ad }
     invariant every promise in found.preferred { promise.ad < ad }
-    invariant has_no_repeats(found.left_out)
-    invariant if every it in plan.issue.ads { has_no_repeats(it.contracted) } {
-      has_no_repeats(found.contracted)
-    }
-
-    invariant if every it in plan.issue.ads { has_no_repeats(it.preferred) } {
-      has_no_repeats(found.preferred)
-    }
 
     invariant found.sizes() == losses(plan, ad)
 

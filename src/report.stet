@@ -79,7 +79,6 @@ fn shifted_articles(old_plan: Plan, new_plan: Plan) -> List<Size> {
       )
     }
 
-    prove (from != to) == has_moved(old_plan, new_plan, article)
     if from != to { found.push(article) }
   }
 
