@@ -10,6 +10,8 @@ SPEC.md is a short brief, so these were decided without the owner.
 - **Is it better to break a contract or to leave an advertisement out?** To break the contract. The
   search wants the fewest advertisements left out, then the fewest contracted positions unmet, and
   then the fewest preferences unmet.
+- **Is a position that's written twice a mistake?** It's accepted, and counts as one promise. One
+  that's in both of an advertisement's lists counts as a contract and as a preference.
 - **Do the rules bind the old module too?** Yes. It knows about color and competitors, and it
   ignores positions. So both plans could go to the printer.
 - **How is the magazine bound?** Its folded sheets are nested and stapled, and not stacked and glued.
@@ -29,8 +31,6 @@ SPEC.md is a short brief, so these were decided without the owner.
   were first spelled. Control characters are dropped.
 - A competitor with no advertisement in the issue is refused, since it's probably misspelled. So is an
   unknown field, and so are articles that overlap or don't fit as pencilled.
-- A position that's written twice in one list is one promise. One that's in both of an
-  advertisement's lists counts as a contract and as a preference.
 - An advertiser may face its own advertisement.
 - A promise of a page or an article that the issue lacks isn't an error. It's reported as unmet.
 - An advertisement that's left out has all of its positions reported as unmet.
@@ -40,6 +40,7 @@ SPEC.md is a short brief, so these were decided without the owner.
 - If the old plan is as good as any, the new plan is the same, and no article shifts.
 - Among equally good plans, the search leans toward fewer pages inside articles, and then smaller
   shifts. It doesn't promise the fewest, and in a crowded issue filler may be left inside an article.
-- The same file and the same number of tries always give the same plan.
+- The same file and the same number of tries always give the same plan. More tries take the search
+  down other paths, so if it still doesn't finish, its plan may be worse than with fewer.
 - Hebrew and Arabic names in the drawings and lists are printed between Unicode isolate marks, so that
   a terminal doesn't swap two pages. An error message has just one name, and puts it in quotes.

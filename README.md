@@ -30,9 +30,10 @@ border.
     Articles shifted: 4
       A Late Quartet: from 12-14 to 13-15
 
-The last line of the output says whether the search finished. In a heavily oversold issue it may run
-out of tries, and then prints the best plan it found. `--tries 50000` looks ten times as long. By
-default, 84 oversold pages take up to 2 seconds, 196 take about 10, and 388 about 45.
+The last line of the output says whether the search finished. In a heavily oversold issue, or even a
+small one that's full of competitors, it may run out of tries, and then prints the best plan it found.
+`--tries 50000` looks ten times as long. By default, 84 oversold pages take up to 2 seconds, 196 take
+about 10, and 388 about 45.
 
 It exits with 0 when the plans are printed, even if something is unmet, with 2 for a mistake in the
 command or the file, and with 1 if planning or printing fails.
@@ -64,21 +65,36 @@ command or the file, and with 1 if planning or printing fails.
 
 ## What's proved, checked and tested
 **Checked on every run.** Both plans go through a check before they're printed. It's proved that no
-plan can skip the check, and that one which passes keeps these rules:
+plan can skip the check, and that a plan passes exactly when it keeps these rules:
 - Every page holds the cover, a page of an article, an advertisement or filler. Each page of each
   article is there exactly once, and no advertisement is there twice.
 - The articles' pages are in reading order.
-- A color advertisement is on a page that the old module's map has in color.
-- Competitors don't share a spread.
+- A color advertisement is on a page that the old module named as a color page.
+- Competitors don't share a spread. Telling that two spellings are one advertiser is only tested.
 
-Each run also checks that the new plan is no worse than the old one.
+Each run also checks that the new plan is no worse than the old one. It's proved that this check
+compares the true numbers of advertisements left out, then of contracts unmet, and then of
+preferences unmet.
 
-**Proved.** A plan's list of what's unmet has each contracted or preferred position exactly when the
-plan doesn't honor it, and each advertisement exactly when it has no page.
+**Proved.** These proofs end at the lists and the verdict. Putting those into words is only tested.
+- A plan's lists of what's unmet have each contracted or preferred position exactly when the plan
+  doesn't honor it, and each advertisement exactly when it has no page. They have nothing else, and
+  for an issue that was read from a file, nothing twice.
+- The list of shifted articles has an article exactly when any of its pages has moved.
+- The verdict on whether the search finished comes from a search that began with all of the choices,
+  and never from one of the short searches. That it then covered them all is only tested.
+
+The compiler also checks that the search reads no clock, file or fresh random number.
 
 **Only tested.**
-- The color map, against a model that folds and nests the sheets.
+- The color map, against a model that folds and nests the sheets, and the old plan, against filling
+  the gaps by hand.
 - That the old module and the search produce plans that pass the check.
-- That a finished search has the best plan, against every possible plan for issues of 8 and 12 pages.
-- Keeping articles in one piece, which is a best effort.
-- Reading the file, matching up spellings of a name, the drawing and the wording of the lists.
+- That a finished search has the best plan. It's compared with every possible plan for issues of 8 and
+  12 pages, and with an exact model for up to 48 pages and ten advertisements. Those issues have
+  overlapping groups of competitors, and some of the searches are cut short at each of their stages.
+- That the old plan is kept if none is better.
+- That closing up articles costs no promise. Keeping them in one piece and shifting them little are
+  best efforts.
+- Reading the file, matching up spellings of a name, the drawing, the wording of the lists, the
+  isolate marks around right-to-left names, and the exit codes.
