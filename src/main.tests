@@ -45,6 +45,20 @@ test "repeating a contract doesn't win a page from someone who has more to lose"
   })
 }
 
+test "a bank doesn't face its competitor because its Ltd. was typed with gershayim" with scenarios {
+  source = `
+    {"title": "T", "sheets": [{"pages": 4}],
+      "ads": [{"advertiser": "Carmel"}, {"advertiser": "תבור בע\u05f4מ"}, {"advertiser": "תבור בע\"מ"}],
+      "competitors": [["Carmel", "תבור בע\"מ"]]}
+    `
+  with_issue(source, () => {
+    result = run_command("issue.json")
+    expect result.exit_code == 0
+    expect not result.stdout.contains("│ AD 2            ││ AD 1            │")
+    expect not result.stdout.contains("│ AD 1            ││ AD 2            │")
+  })
+}
+
 test "a missing or mistaken file is refused" with scenarios {
   with_issue(`{"title": "Winter", "sheets": [{"pages": 6}]}`, () => {
     expect run_command("x")
