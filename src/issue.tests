@@ -42,6 +42,33 @@ test "a name has one spelling however it's typed" {
   expect issue.ads[0].contracted == [:facing("Review")] and issue.ads[1].preferred == [:facing("A")]
 }
 
+// Each row has the ways that keyboards and word processors write one mark, as JSON has them.
+const marks: List<List<Text>> = [
+  [`'`, `\u05f3`, `\u2018`, `\u2019`, `\u02bc`, `\u2032`, `\u00b4`, `\u0060`],
+  [`\"`, `\u05f4`, `\u201c`, `\u201d`, `\u201e`, `\u2033`, `''`, `\u05f3\u05f3`],
+  [`-`, `\u05be`, `\u2010`, `\u2011`, `\u2013`, `\u2014`, `\u2212`],
+  [` `, `  `, `\u00a0`, `\t`, ` \u200f`],
+  ["", `\u200e`, `\u00ad`],
+  [`.`],
+]
+
+test "two names are one exactly when they have the same marks, however those are typed" {
+  (mark, other_mark) = (each(0..marks.size), each(0..marks.size))
+  for typed in marks[mark] {
+    for other_typed in marks[other_mark] {
+      fields = `
+        "articles": [{"title": "ONE", "pages": 1}],
+        "ads": [{"advertiser": "Rival", "contracted": [{"facing": "OTHER"}]},
+          {"advertiser": "ONE"}, {"advertiser": "OTHER"}],
+        "competitors": [["Rival", "ONE"]]
+        `
+      issue = eight_pages(fields.replace("ONE", "אב{typed}ג").replace("OTHER", "אב{other_typed}ג"))
+      expect issue.are_competitors(0, 2) == (mark == other_mark)
+      expect issue.ads[0].contracted.has(:facing(issue.articles[0].title)) == (mark == other_mark)
+    }
+  }
+}
+
 test "a position that's written twice in a list is one promise, however it's spelled" {
   issue = eight_pages(`
     "ads": [{"advertiser": "A",
