@@ -27,8 +27,9 @@ SPEC.md is a short brief, so these were decided without the owner.
 6. The new plan is never worse than the old module's.
 
 ## Other rules
-- Names that differ only in case, spacing or invisible marks are the same name, and are shown as they
-  were first spelled. Control characters are dropped.
+- Names that differ only in case, extra spaces, invisible marks or the style of their quotes and dashes
+  are the same name, and are shown as they were first spelled. A geresh is an apostrophe, gershayim
+  are a double quote or two apostrophes, and a maqaf is a hyphen. Control characters are dropped.
 - A competitor with no advertisement in the issue is refused, since it's probably misspelled. So is an
   unknown field, and so are articles that overlap or don't fit as pencilled.
 - An advertiser may face its own advertisement.

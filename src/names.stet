@@ -1,5 +1,5 @@
 // Names as people type them. Hebrew that's pasted from elsewhere often has invisible direction
-// marks in it, and those mustn't make one advertiser into two.
+// marks in it, and keyboards differ in their quotes. Neither may make one advertiser into two.
 import unicode
 
 pub type Name = Text where not key(it).is_empty(), "can't be blank"
@@ -22,14 +22,29 @@ fn printable(name: Str) -> Text {
   unicode.words(kept).join(" ")
 }
 
-// Two names have the same key if they differ only in case, spacing or invisible characters.
+// Two names have the same key if they differ only in case, extra spaces, invisible
+// characters or the style of their quotes and dashes.
 fn key(name: Str) -> Text {
   var visible = ""
   for char in name.chars {
     if not unicode.is_default_ignorable(char) { visible.push_char(char) }
   }
 
-  unicode.name_key(printable(visible))
+  var plain = ""
+  for char in unicode.name_key(printable(visible)).chars {
+    if plain_mark(char) is some(mark) { plain.add(mark) } else { plain.push_char(char) }
+  }
+
+  plain
+}
+
+// Gives quotes and dashes one form each, with Hebrew's geresh, gershayim and maqaf among them. A
+// double quote is two apostrophes, since gershayim are often typed that way.
+table plain_mark(char: Char) -> Str? {
+  '`' or '\u{b4}' or '\u{2bc}' or '\u{5f3}' or '\u{2018}'..='\u{201b}' or '\u{2032}' => "'"
+  '"' or '\u{5f4}' or '\u{201c}'..='\u{201f}' or '\u{2033}' => "''"
+  '\u{5be}' or '\u{2010}'..='\u{2015}' or '\u{2212}' => "-"
+  else => none
 }
 
 // Wraps right-to-left text in Unicode's isolate marks. Without them, a terminal would reverse two
