@@ -70,6 +70,28 @@ test "a missing or mistaken file is refused" with scenarios {
   })
 }
 
+test "a complaint shows a name as it was typed, even with a quote in it" with scenarios {
+  (fields, complaint) = each(
+    (`"competitors": [["NAME"]]`, "the competitor \"NAME\" has no advertisement"),
+    (
+      `"articles": [{"title": "NAME", "pages": 1, "starts": 1}]`,
+      "the article \"NAME\" can't start before page 2",
+    ),
+    (
+      `"articles": [{"title": "NAME", "pages": 4}]`,
+      "the article \"NAME\" runs past the last page, which is 4",
+    ),
+  )
+
+  source = `{"title": "T", "sheets": [{"pages": 4}], ` + fields.replace("NAME", `תנ\"ך`) + "}"
+  with_issue(source, () => {
+    expect run_command("issue.json") == CommandResult {
+      exit_code: 2,
+      stderr: "flatplan: issue.json: {complaint.replace("NAME", `תנ"ך`)}\n",
+    }
+  })
+}
+
 test "if the old module breaks a rule, no plan is printed and it exits with 1" with scenarios {
   with_issue(
     `{"title": "T", "sheets": [{"pages": 4}], "ads": [{"advertiser": "A", "color": true}]}`,
