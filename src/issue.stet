@@ -1,5 +1,6 @@
 // One issue of the magazine, as its file describes it: the sheets, the articles and the bookings.
 import json { Json }
+import system
 import ./names { Name, Spellings }
 
 pub type Page = Int where it >= 1, "pages are numbered from 1"
@@ -63,13 +64,16 @@ pub Mistake is Shown {
     match self {
       :no_sheets => "an issue needs at least one sheet"
       :starts_too_early(title, first_free) =>
-        "the article {title} can't start before page {first_free}"
+        "the article {quoted(title)} can't start before page {first_free}"
       :runs_past_the_end(title, last_page) =>
-        "the article {title} runs past the last page, which is {last_page}"
-      :unknown_competitor(name) => "the competitor {name} has no advertisement"
+        "the article {quoted(title)} runs past the last page, which is {last_page}"
+      :unknown_competitor(name) => "the competitor {quoted(name)} has no advertisement"
     }
   }
 }
+
+// A log's own quoting would escape the quote that Hebrew has inside its abbreviations.
+fn quoted(name: Str) -> LogLine { system.unquoted_line("\"{name}\"") }
 
 pub fn Issue.read(source: [u8]) -> Issue {
   // No advertisement gains weight by having a promise written twice.

@@ -21,14 +21,14 @@ test "an article starts where it's pencilled, or else after the one before" {
 
 test "articles that overlap, take the cover or don't fit are refused" {
   expect complaint(`"articles": [{"title": "A", "pages": 1, "starts": 1}]`)
-    == "the article A can't start before page 2"
+    == `the article "A" can't start before page 2`
   expect complaint(
     `"articles": [{"title": "A", "pages": 2}, {"title": "B", "pages": 1, "starts": 3}]`
-  ) == "the article B can't start before page 4"
+  ) == `the article "B" can't start before page 4`
 
   too_long = each(8, Int.max_value())
   expect complaint(`"articles": [{"title": "A", "pages": ` + "{too_long}}]")
-    == "the article A runs past the last page, which is 8"
+    == `the article "A" runs past the last page, which is 8`
 }
 
 test "a name has one spelling however it's typed" {
@@ -81,7 +81,7 @@ test "a position that's written twice in a list is one promise, however it's spe
 
 test "a misspelled competitor, field or position is refused" {
   expect complaint(`"ads": [{"advertiser": "Tavor"}], "competitors": [["Tavor", "Karmel"]]`)
-    == "the competitor Karmel has no advertisement"
+    == `the competitor "Karmel" has no advertisement`
   expect complaint(`"ads": [{"advertiser": "A", "colour": true}]`).contains("colour")
   expect complaint(`"ads": [{"advertiser": "A", "contracted": ["back"]}]`).contains("contracted")
   expect complaint(`"ads": [{"advertiser": " \u200f"}]`).contains("can't be blank")
