@@ -33,3 +33,8 @@ test "Hebrew titles are isolated from each other, and their vowel points take no
   cell = "│ \u{2068}שִׁירָה\u{2069}            │"
   expect drawing.contains(cell + cell)
 }
+
+test "Syriac titles are isolated too" {
+  cell = "│ \u{2068}ܐܪܡܝܐ\u{2069}           │"
+  expect drawn(Article { title: "ܐܪܡܝܐ", pages: 2 }, "Museum").contains(cell + cell)
+}
