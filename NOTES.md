@@ -43,5 +43,6 @@ SPEC.md is a short brief, so these were decided without the owner.
   shifts. It doesn't promise the fewest, and in a crowded issue filler may be left inside an article.
 - The same file and the same number of tries always give the same plan. More tries take the search
   down other paths, so if it still doesn't finish, its plan may be worse than with fewer.
-- Hebrew and Arabic names in the drawings and lists are printed between Unicode isolate marks, so that
-  a terminal doesn't swap two pages. An error message has just one name, and puts it in quotes.
+- Names in any right-to-left script are printed between Unicode isolate marks in the drawings and
+  lists, so that a terminal doesn't swap two pages. An error message has just one name, and puts it in
+  quotes.

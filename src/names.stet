@@ -50,8 +50,15 @@ table plain_mark(char: Char) -> Str? {
 // Wraps right-to-left text in Unicode's isolate marks. Without them, a terminal would reverse two
 // Hebrew names on one line along with the border between them, and so swap a spread's pages.
 pub fn isolated(text: Str) -> Text {
-  is_right_to_left = text.chars.any(char => unicode.script(char) is :hebrew | :arabic)
-  if is_right_to_left { "\u{2068}{text}\u{2069}" } else { text }
+  if text.chars.any(is_right_to_left) { "\u{2068}{text}\u{2069}" } else { text }
+}
+
+// Unicode sets these blocks aside for the scripts that are written from right to left.
+table is_right_to_left(char: Char) -> Bool {
+  '\u{590}'..='\u{8ff}' => true
+  '\u{fb1d}'..='\u{fdff}' or '\u{fe70}'..='\u{fefc}' => true
+  '\u{10800}'..='\u{10fff}' or '\u{1e800}'..='\u{1efff}' => true
+  else                  => false
 }
 
 pub data Spellings { by_key: Map<Text, Name> = Map() }
