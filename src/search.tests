@@ -47,6 +47,12 @@ test "a search with no tries left keeps the old plan, and says that it didn't fi
   expect outcome.plan.pages == before.pages and not outcome.is_finished
 }
 
+test "a plan that keeps every promise is the best, even if it took the last try" {
+  outcome = improve(old_plan(long_review(:inside_front_cover)), 1)
+  expect score(outcome.plan) == all_met
+  expect outcome.is_finished
+}
+
 // Tries every way to fill the pages that come after these, and returns the best score.
 fn best_possible(like: Plan, edit pages: List<Content>, run: [Content]) -> Score? {
   free = like.pages.size - pages.size
