@@ -65,6 +65,10 @@ pub spec fn is_no_worse(plan: Plan, than: Plan) -> Bool {
   now.preferred <= was.preferred
 }
 
+pub spec fn loses_nothing(plan: Plan) -> Bool {
+  losses(plan, plan.issue.ads.size) == Losses { left_out: 0, contracted: 0, preferred: 0 }
+}
+
 spec fn Unmet.sizes(self) -> Losses {
   Losses { left_out: @left_out.size, contracted: @contracted.size, preferred: @preferred.size }
 }

@@ -11,7 +11,7 @@ import ./choices { Anchor, Choices, Decision, Placement, Problem }
 import ./draft { Draft }
 import ./matching { Matching }
 import ./plan { Plan }
-import ./promises { is_no_worse, score }
+import ./promises { is_no_worse, loses_nothing, score }
 import ./spreads { page_facing }
 
 pub data Outcome {
@@ -38,6 +38,7 @@ pub fn improve(old_plan: Plan, tries: Size) -> Outcome uses nothing {
 
   claim if succeeds { score(result.plan) <= score(old_plan) }
   claim if succeeds { is_no_worse(result.plan, old_plan) }
+  claim if succeeds and loses_nothing(result.plan) { result.is_finished }
   claim if succeeds {
     last Search.run returned is_finished and result.is_finished == is_finished
   }
