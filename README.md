@@ -81,8 +81,9 @@ preferences unmet.
   doesn't honor it, and each advertisement exactly when it has no page. They have nothing else, and
   for an issue that was read from a file, nothing twice.
 - The list of shifted articles has an article exactly when any of its pages has moved.
-- The verdict on whether the search finished comes from a search that began with all of the choices,
-  and never from one of the short searches. That it then covered them all is only tested.
+- The last line says that no plan is better exactly when nothing is unmet, or the full search says
+  that it finished. One of the short searches can't cause that. That the full search really
+  considers every plan is only tested.
 
 The compiler also checks that the search reads no clock, file or fresh random number.
 

@@ -13,6 +13,8 @@ pub data Score { left_out: Size, contracted: Size, preferred: Size }
 
 pub Score is Ordered
 
+pub const all_met = Score { left_out: 0, contracted: 0, preferred: 0 }
+
 spec fn is_honored(plan: Plan, ad: Int, position: Position) -> Bool {
   any at in 0..plan.pages.size {
     plan.pages[at] is :ad(placed) and placed == ad and stands_at(plan, at + 1, position)

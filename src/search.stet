@@ -11,7 +11,7 @@ import ./choices { Anchor, Choices, Decision, Placement, Problem }
 import ./draft { Draft }
 import ./matching { Matching }
 import ./plan { Plan }
-import ./promises { is_no_worse, loses_nothing, score }
+import ./promises { all_met, is_no_worse, loses_nothing, score }
 import ./spreads { page_facing }
 
 pub data Outcome {
@@ -40,18 +40,19 @@ pub fn improve(old_plan: Plan, tries: Size) -> Outcome uses nothing {
   claim if succeeds { is_no_worse(result.plan, old_plan) }
   claim if succeeds and loses_nothing(result.plan) { result.is_finished }
   claim if succeeds {
-    last Search.run returned is_finished and result.is_finished == is_finished
+    last Search.run returned is_covered
+      and result.is_finished == (is_covered or loses_nothing(result.plan))
   }
 
   var search = Search(Problem(old_plan), old_plan, tries)
-  is_finished = search.run()
+  is_covered = search.run()
 
   search.tries_left = tries
   search.close_up_articles()
 
   plan = Plan.checked(old_plan.issue, old_plan.is_color, search.best.pages)
   if score(plan) > score(old_plan) { panic("the search only accepts a plan with a lower price") }
-  Outcome { plan, is_finished }
+  Outcome { plan, is_finished: is_covered or score(plan) == all_met }
 }
 
 fn Search.new(problem: Problem, to_beat: Plan, tries: Size) -> Search {

@@ -6,7 +6,6 @@ import ./plan { Content }
 import ./promises { Score, page_of }
 import ./samples
 
-const all_met = Score { left_out: 0, contracted: 0, preferred: 0 }
 const winter: Str = embed "../examples/winter.json"
 
 fn planned(issue: Issue) -> Outcome { improve(old_plan(issue), 3000) }
@@ -165,7 +164,8 @@ test "a search that runs out of tries at any stage doesn't say that it finished"
       is_finished = search.run()
       found = score(Plan.checked(before.issue, before.is_color, search.best.pages))
       expect found == best or not is_finished
-      expect improve(before, tries).is_finished == is_finished
+      outcome = improve(before, tries)
+      expect outcome.is_finished == (is_finished or score(outcome.plan) == all_met)
 
       var first_stage = Search(Problem(before), before, tries)
       if is_finished and not first_stage.explore(Choices(Problem(before)), tries / 4) {
