@@ -147,6 +147,26 @@ test "no plan beats a finished search when there's hardly room between competito
   expect issues.count(finishes_with_the_best) >= 80
 }
 
+// A café can have each of the eight spreads, if the last one gives up facing the essay.
+test "no advertisement is left out of sixteen pages that have a spread for each competitor" {
+  cafes: List<Name> = ["A", "B", "C", "D", "E", "F", "G", "H"]
+  var ads = (cafes + ["Museum"]).map(advertiser => Ad { advertiser })
+  ads[7] = Ad { advertiser: "H", contracted: [:front_half], preferred: [:facing("Essay")] }
+  issue = Issue {
+    title: "T",
+    sheets: [Sheet { pages: 16 }],
+    articles: [
+      Article { title: "Column", pages: 4, starts: 4 },
+      Article { title: "Essay", pages: 1, starts: 10 },
+      Article { title: "Story", pages: 1, starts: 14 },
+    ],
+    ads,
+    competitors: [cafes],
+  }
+
+  expect score(improve(old_plan(issue), 5000).plan) == Score { ..all_met, preferred: 1 }
+}
+
 test "no plan of 48 pages and ten advertisements beats a finished search" {
   set_time_limit(120s)
   issues = List.filled_by(5, seed => samples.tangled(seed, [4, 32, 8, 4], 10, 10))
