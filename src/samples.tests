@@ -81,6 +81,20 @@ pub fn tangled(seed: Int, sheet_sizes: [Int], spare: Int, ad_count: Int) -> Issu
   issue
 }
 
+// Returns a fully booked, oversold issue like a guide to restaurants, in which most advertisers
+// compete with each other. A few of them have a second page.
+pub fn one_trade(seed: Int, sheet_sizes: [Int], ad_count: Int) -> Issue {
+  var issue = oversold(seed, sheet_sizes, ad_count, ad_count), rng = random.new(seed + 1)
+  var trade = List<Name>()
+  for index, edit ad in issue.ads {
+    ad.advertiser = "Firm {if rng.chance(0.1) { rng.below(ad_count) } else { index }}"
+    if rng.chance(0.8) { trade.push_unique(ad.advertiser) }
+  }
+
+  issue.competitors = [trade]
+  issue
+}
+
 // Returns a fully booked issue whose promises can all be kept, since they're read off a hidden
 // plan.
 pub fn solvable(seed: Int, sheet_sizes: [Int], ad_count: Int) -> Issue {

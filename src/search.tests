@@ -167,6 +167,16 @@ test "no advertisement is left out of sixteen pages that have a spread for each 
   expect score(improve(old_plan(issue), 5000).plan) == Score { ..all_met, preferred: 1 }
 }
 
+test "a small issue full of competitors gets its best plan, whether or not the search finishes" {
+  set_time_limit(120s)
+  missed = List.filled_by(100, seed => seed).filter(seed => {
+    before = old_plan(samples.one_trade(seed, [4, 8, 4], 9))
+    score(improve(before, 5000).plan) != model.best_score(before.issue, before.is_color)
+  })
+
+  expect missed == []
+}
+
 test "no plan of 48 pages and ten advertisements beats a finished search" {
   set_time_limit(120s)
   issues = List.filled_by(5, seed => samples.tangled(seed, [4, 32, 8, 4], 10, 10))
