@@ -108,10 +108,32 @@ fn placements(problem: Problem, windows: [Window], ad: Size) -> List<Placement> 
   found
 }
 
+// Keeps some advertisements off a page.
+pub data Ban { page: Int, ads: List<Size> }
+
 // Something that the search can decide for an advertisement, or against it.
 pub type Decision =
   | place(ad: Size, placement: Placement)
-  | face(ad: Size, index: Size)  // Only it may count on facing this page of the run.
+  | face(ad: Size, index: Size)         // Only it may count on facing this page of the run.
+  | separate(ban: Ban, otherwise: Ban)  // Every plan keeps at least one of these bans.
+
+// Parts two competitors who are on the two pages of a spread, along with the rest of their trade.
+// Parting only those two would let each of the others take the same page in turn.
+pub fn separation(issue: Issue, take ban: Ban, take otherwise: Ban) -> Decision {
+  for ad, _ in issue.ads {
+    if otherwise.ads.all(other => excludes(issue, ad, other)) { ban.ads.push_unique(ad) }
+    if ban.ads.all(other => excludes(issue, ad, other)) { otherwise.ads.push_unique(ad) }
+  }
+
+  :separate(ban, otherwise)
+}
+
+// An advertisement can't face itself, so it may be in both bans. That's only done for an
+// advertiser's sole advertisement, since it would keep any others of theirs out of both.
+fn excludes(issue: Issue, ad: Size, other: Size) -> Bool {
+  issue.are_competitors(ad, other)
+    or (ad == other and issue.ads.count(it => it.advertiser == issue.ads[ad].advertiser) == 1)
+}
 
 // Takes the decision, and closes the placements that can't go with it.
 pub fn Choices.decide(edit self, problem: Problem, decision: Decision) {
@@ -120,6 +142,7 @@ pub fn Choices.decide(edit self, problem: Problem, decision: Decision) {
     :face(ad, index) => for other, edit open in @open {
       if other != ad { open.retain(it => it.faces?.index != index) }
     }
+    :separate(ban, _) => @impose(ban)
   }
 }
 
@@ -127,7 +150,12 @@ pub fn Choices.rule_out(edit self, decision: Decision) {
   match decision {
     :place(ad, placement) => @open[ad].retain(it => it != placement)
     :face(ad, index) => @open[ad].retain(it => it.faces?.index != index)
+    :separate(_, otherwise) => @impose(otherwise)
   }
+}
+
+fn Choices.impose(edit self, ban: Ban) {
+  for ad in ban.ads { @open[ad].retain(it => it.page != ban.page) }
 }
 
 fn Choices.place(edit self, problem: Problem, ad: Size, placement: Placement) {

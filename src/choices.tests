@@ -1,5 +1,7 @@
 import ./issue { Article, Sheet }
+import ./model
 import ./old_module { old_plan }
+import ./samples
 
 // Pages 1, 4, 5 and 8 are in color, and three pages are spare.
 fn problem_of(ads: [Ad]) -> Problem {
@@ -53,6 +55,31 @@ test "only one advertisement can face a page" {
   choices.decide(problem, :face(0, 2))
   expect choices.open[0] == Choices(problem).open[0]
   expect choices.open[1].size == 7 and choices.open[1].all(it => it.faces is none)
+}
+
+test "a trade is kept off one page of a spread, or else off the other" {
+  problem = problem_of(["Tavor", "Carmel", "Cafe"].map(advertiser => Ad { advertiser }))
+  decision = separation(problem.issue, Ban { page: 4, ads: [0] }, Ban { page: 5, ads: [1] })
+  var taken = Choices(problem), ruled_out = Choices(problem)
+  taken.decide(problem, decision)
+  ruled_out.rule_out(decision)
+
+  (not_4, not_5, all) = ([2, 3, 5, 6, 7, 8], [2, 3, 4, 6, 7, 8], [2, 3, 4, 5, 6, 7, 8])
+  expect taken.open.map(open => open.map(it => it.page)) == [not_4, not_4, all]
+  expect ruled_out.open.map(open => open.map(it => it.page)) == [not_5, not_5, all]
+}
+
+test "parting competitors rules out no pair that may share the spread" (seed: u32) {
+  issue = samples.tangled(seed, [4, 8], 7, 7)
+  for ad, _ in issue.ads {
+    for rival, _ in issue.ads {
+      if not model.are_rivals(issue, ad, rival) { continue }
+      decision = separation(issue, Ban { page: 4, ads: [ad] }, Ban { page: 5, ads: [rival] })
+      :separate(right, left) = decision else panic("it's a separation")
+      expect right.ads.has(ad) and left.ads.has(rival)
+      expect right.ads.all(a => left.ads.all(b => a == b or model.are_rivals(issue, a, b)))
+    }
+  }
 }
 
 test "prices sort as scores do" {

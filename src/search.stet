@@ -7,7 +7,7 @@
 part tidy
 
 import random
-import ./choices { Anchor, Choices, Decision, Placement, Problem }
+import ./choices { Anchor, Ban, Choices, Decision, Placement, Problem, separation }
 import ./draft { Draft }
 import ./matching { Matching }
 import ./plan { Plan }
@@ -78,7 +78,7 @@ fn Search.run(edit self) -> Bool {
     var kept = copy @choices
     share_kept = @rng.float()
     for ad, placed in @best.placements {
-      if placed is some(placement) and placement.faces is not none and @rng.chance(share_kept) {
+      if placed is some(placement) and @rng.chance(share_kept) {
         kept.decide(@problem, :place(ad, placement))
       }
     }
@@ -154,7 +154,17 @@ fn next_decision(
     }
   }
 
-  doubtful.first().map(((ad, placement)) => Decision.place(ad, placement))
+  (ad, placement) = try doubtful.first()
+  if placement.faces is not none { return :place(ad, placement) }
+
+  // It counts on no article, so it's only in doubt because it faces a competitor.
+  across = page_facing(placement.page, problem.page_count()) else panic("it faces a page")
+  :ad(rival) = hoped.pages[across - 1] else panic("it faces an advertisement")
+  separation(
+    problem.issue,
+    Ban { page: across, ads: [rival] },
+    Ban { page: placement.page, ads: [ad] },
+  )
 }
 
 fn holds_up(problem: Problem, hoped: Draft, ad: Size, placement: Placement) -> Bool {
