@@ -330,6 +330,25 @@ test "an article that has to be interrupted once isn't interrupted twice" {
   expect layout([(2, 5)], [:facing("A"), :page(5)]) == "1AA2AAA"
 }
 
+test "a review that needs an advertisement inside it isn't torn apart by filler too" {
+  issue = Issue {
+    title: "T",
+    sheets: [Sheet { pages: 16 }],
+    articles: [
+      Article { title: "Essay", pages: 4, starts: 4 },
+      Article { title: "Review", pages: 2, starts: 14 },
+    ],
+    ads: [
+      Ad { advertiser: "Books", contracted: [:right_page, :facing("Review")] },
+      Ad { advertiser: "Cafe", preferred: [:facing("Review"), :front_half] },
+    ],
+  }
+
+  plan = planned(issue).plan
+  expect score(plan) == all_met
+  expect plan.pages_of_article(1) == [9, 11]
+}
+
 test "untidiness is the price, then the pages inside articles, then the shifts either way" {
   problem = Problem(old_plan(Issue {
     title: "T",
