@@ -349,6 +349,55 @@ test "a review that needs an advertisement inside it isn't torn apart by filler 
   expect plan.pages_of_article(1) == [9, 11]
 }
 
+// Returns a plan's score, and then how many other pages lie inside its articles.
+fn standing(plan: Plan) -> (Score, Int) {
+  var inside = 0
+  for article, _ in plan.issue.articles {
+    pages = plan.pages_of_article(article)
+    inside += pages[pages.size - 1] - pages[0] + 1 - pages.size
+  }
+
+  (score(plan), inside)
+}
+
+// Tries every way to deal the rest of the pages from the tops of these piles.
+fn best_deal(
+  like: Plan,
+  edit pages: List<Content>,
+  edit piles: List<List<Content>>,
+) -> (Score, Int)? {
+  if pages.size == like.pages.size {
+    return standing(Plan.checked(like.issue, like.is_color, pages) catch _ { return none })
+  }
+
+  var standings = List<(Score, Int)>()
+  for pile in 0..piles.size {
+    top = piles[pile].pop() else continue
+    pages.push(top)
+    if best_deal(like, edit pages, edit piles) is some(found) { standings.push(found) }
+    _ = pages.pop()
+    piles[pile].push(top)
+  }
+
+  standings.min()
+}
+
+test "no plan with the advertisements in the same order has fewer pages inside articles" {
+  set_time_limit(120s)
+  for seed in 0..200 {
+    plan = planned(samples.tangled(seed, [4, 8], 6 + seed % 3, 2 + seed % 3)).plan
+    backward = plan.pages.reversed()
+    var pages: List<Content> = [:cover]
+    var piles: List<List<Content>> = [
+      backward.filter(it => it is :article(_)),
+      backward.filter(it => it is :ad(_)),
+      backward.filter(it => it is :filler),
+    ]
+
+    expect standing(plan) == best_deal(plan, edit pages, edit piles)
+  }
+}
+
 test "untidiness is the price, then the pages inside articles, then the shifts either way" {
   problem = Problem(old_plan(Issue {
     title: "T",
