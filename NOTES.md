@@ -40,7 +40,8 @@ SPEC.md is a short brief, so these were decided without the owner.
 - Articles may be on the inside covers and the back cover. A page that nothing needs is filler.
 - If the old plan is as good as any, the new plan is the same, and no article shifts.
 - Among equally good plans, the search leans toward fewer pages inside articles, and then smaller
-  shifts. It doesn't promise the fewest, and in a crowded issue filler may be left inside an article.
+  shifts. No plan that has the advertisements in the same order has fewer pages inside articles, but
+  one with another order may. Filler is left inside an article if promises hold its pages apart.
 - The same file and the same number of tries always give the same plan. More tries take the search
   down other paths, so if it still doesn't finish, its plan may be worse than with fewer.
 - Names in any right-to-left script are printed between Unicode isolate marks in the drawings and

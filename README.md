@@ -95,7 +95,8 @@ The compiler also checks that the search reads no clock, file or fresh random nu
   12 pages, and with an exact model for up to 48 pages and ten advertisements. Those issues have
   overlapping groups of competitors, and some of the searches are cut short at each of their stages.
 - That the old plan is kept if none is better.
-- That closing up articles costs no promise. Keeping them in one piece and shifting them little are
-  best efforts.
+- That closing up articles costs no promise, and that no plan with the advertisements in the same
+  order has fewer pages inside articles. Beyond that, keeping them in one piece and shifting them
+  little are best efforts.
 - Reading the file, matching up spellings of a name, the drawing, the wording of the lists, the
   isolate marks around right-to-left names, and the exit codes.

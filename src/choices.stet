@@ -44,6 +44,10 @@ pub fn Problem.new(plan: Plan) -> Problem {
 
 pub fn Problem.page_count(self) -> Int { @is_color.size }
 
+pub fn Problem.has_color_for(self, ad: Size, page: Int) -> Bool {
+  @is_color[page - 1] or not @issue.ads[ad].color
+}
+
 // Returns the price of the promises that an advertisement loses at a spot, or by being left out.
 pub fn Problem.price(self, ad: Size, spot: Spot?) -> Int {
   booked = @issue.ads[ad]
@@ -91,7 +95,7 @@ pub fn Choices.new(problem: Problem) -> Choices {
 fn placements(problem: Problem, windows: [Window], ad: Size) -> List<Placement> {
   var found = List<Placement>()
   for page in 2..=problem.page_count() {
-    if problem.issue.ads[ad].color and not problem.is_color[page - 1] { continue }
+    if not problem.has_color_for(ad, page) { continue }
     plain = Placement { page, faces: none, price: problem.price(ad, Spot { page, facing: none }) }
     found.push(plain)
 

@@ -12,6 +12,7 @@ import ./draft { Draft }
 import ./matching { Matching }
 import ./plan { Plan }
 import ./promises { all_met, is_no_worse, loses_nothing, score }
+import ./slide
 import ./spreads { page_facing }
 
 pub data Outcome {

@@ -1,5 +1,5 @@
 // Drafts pay no heed to whether an article's pages are next to each other. This closes up the
-// articles that the best plan interrupts, where that costs no promise.
+// articles that the best plan interrupts, as far as that costs no promise.
 part of search
 
 // The pages of the run from `first` to `last`, which are all of one article.
@@ -22,6 +22,13 @@ fn Search.close_up_articles(edit self) {
   }
 
   @best = tidiest
+
+  // A gap that can't be closed may still be narrowed.
+  (price, inside, shifted) = untidiness(@problem, @best)
+  if inside > 0 {
+    slid = slide.tidiest_layout(@problem, @best)
+    if untidiness(@problem, slid) < (price, inside, shifted) { @best = slid }
+  }
 }
 
 // Returns each whole article, and then each pair of pages for the articles that can't be whole.
