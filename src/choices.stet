@@ -21,8 +21,9 @@ pub data Problem {
   issue: Issue,
   is_color: List<Bool>,
   prices: Prices,
-  run: List<ArticlePage>,  // the pages of all the articles, in reading order
-  pencilled: List<Int>,    // where the editor put each page of the run
+  run: List<ArticlePage>,    // the pages of all the articles, in reading order
+  pencilled: List<Int>,      // where the editor put each page of the run
+  rivals: List<List<Bool>>,  // whether each pair of advertisements competes
 }
 
 pub fn Problem.new(plan: Plan) -> Problem {
@@ -33,12 +34,18 @@ pub fn Problem.new(plan: Plan) -> Problem {
     pencilled.push(at + 1)
   }
 
+  ad_count = plan.issue.ads.size
+  rivals = List.filled_by(ad_count, ad => {
+    List.filled_by(ad_count, other => plan.issue.are_competitors(ad, other))
+  })
+
   Problem {
     issue: plan.issue,
     is_color: plan.is_color,
     prices: Prices.new(plan.issue),
     run,
     pencilled,
+    rivals,
   }
 }
 
@@ -123,10 +130,10 @@ pub type Decision =
 
 // Parts two competitors who are on the two pages of a spread, along with the rest of their trade.
 // Parting only those two would let each of the others take the same page in turn.
-pub fn separation(issue: Issue, take ban: Ban, take otherwise: Ban) -> Decision {
-  for ad, _ in issue.ads {
-    if otherwise.ads.all(other => excludes(issue, ad, other)) { ban.ads.push_unique(ad) }
-    if ban.ads.all(other => excludes(issue, ad, other)) { otherwise.ads.push_unique(ad) }
+pub fn separation(problem: Problem, take ban: Ban, take otherwise: Ban) -> Decision {
+  for ad, _ in problem.issue.ads {
+    if otherwise.ads.all(other => excludes(problem, ad, other)) { ban.ads.push_unique(ad) }
+    if ban.ads.all(other => excludes(problem, ad, other)) { otherwise.ads.push_unique(ad) }
   }
 
   :separate(ban, otherwise)
@@ -134,9 +141,10 @@ pub fn separation(issue: Issue, take ban: Ban, take otherwise: Ban) -> Decision 
 
 // An advertisement can't face itself, so it may be in both bans. That's only done for an
 // advertiser's sole advertisement, since it would keep any others of theirs out of both.
-fn excludes(issue: Issue, ad: Size, other: Size) -> Bool {
-  issue.are_competitors(ad, other)
-    or (ad == other and issue.ads.count(it => it.advertiser == issue.ads[ad].advertiser) == 1)
+fn excludes(problem: Problem, ad: Size, other: Size) -> Bool {
+  if ad != other { return problem.rivals[ad][other] }
+  ads = problem.issue.ads
+  ads.count(it => it.advertiser == ads[ad].advertiser) == 1
 }
 
 // Takes the decision, and closes the placements that can't go with it.
@@ -167,7 +175,7 @@ fn Choices.place(edit self, problem: Problem, ad: Size, placement: Placement) {
 
   across = page_facing(placement.page, problem.page_count())
   for other, edit open in @open {
-    is_competitor = problem.issue.are_competitors(ad, other)
+    is_competitor = problem.rivals[ad][other]
     open.retain(it => it.page != placement.page and not (is_competitor and it.page == across))
   }
 

@@ -59,7 +59,7 @@ test "only one advertisement can face a page" {
 
 test "a trade is kept off one page of a spread, or else off the other" {
   problem = problem_of(["Tavor", "Carmel", "Cafe"].map(advertiser => Ad { advertiser }))
-  decision = separation(problem.issue, Ban { page: 4, ads: [0] }, Ban { page: 5, ads: [1] })
+  decision = separation(problem, Ban { page: 4, ads: [0] }, Ban { page: 5, ads: [1] })
   var taken = Choices(problem), ruled_out = Choices(problem)
   taken.decide(problem, decision)
   ruled_out.rule_out(decision)
@@ -71,10 +71,11 @@ test "a trade is kept off one page of a spread, or else off the other" {
 
 test "parting competitors rules out no pair that may share the spread" (seed: u32) {
   issue = samples.tangled(seed, [4, 8], 7, 7)
+  problem = Problem(old_plan(issue))
   for ad, _ in issue.ads {
     for rival, _ in issue.ads {
       if not model.are_rivals(issue, ad, rival) { continue }
-      decision = separation(issue, Ban { page: 4, ads: [ad] }, Ban { page: 5, ads: [rival] })
+      decision = separation(problem, Ban { page: 4, ads: [ad] }, Ban { page: 5, ads: [rival] })
       :separate(right, left) = decision else panic("it's a separation")
       expect right.ads.has(ad) and left.ads.has(rival)
       expect right.ads.all(a => left.ads.all(b => a == b or model.are_rivals(issue, a, b)))

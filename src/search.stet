@@ -161,17 +161,13 @@ fn next_decision(
   // It counts on no article, so it's only in doubt because it faces a competitor.
   across = page_facing(placement.page, problem.page_count()) else panic("it faces a page")
   :ad(rival) = hoped.pages[across - 1] else panic("it faces an advertisement")
-  separation(
-    problem.issue,
-    Ban { page: across, ads: [rival] },
-    Ban { page: placement.page, ads: [ad] },
-  )
+  separation(problem, Ban { page: across, ads: [rival] }, Ban { page: placement.page, ads: [ad] })
 }
 
 fn holds_up(problem: Problem, hoped: Draft, ad: Size, placement: Placement) -> Bool {
   across = page_facing(placement.page, problem.page_count()) else return true
   match hoped.pages[across - 1] {
-    :ad(other) => placement.faces is none and not problem.issue.are_competitors(ad, other)
+    :ad(other) => placement.faces is none and not problem.rivals[ad][other]
     :article(shown) => not (placement.faces is some(anchor) and problem.run[anchor.index] != shown)
     :cover | :filler => placement.faces is none
   }

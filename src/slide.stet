@@ -56,7 +56,7 @@ fn Slider.next_spread(self, steps: Map<Laid, Step>, page: Int) -> Map<Laid, Step
   for before, step in steps {
     for (right, halfway) in @next_pages(before, page) {
       for (left, after) in @next_pages(halfway, page + 1) {
-        if right is :ad(a) and left is :ad(b) and @problem.issue.are_competitors(a, b) { continue }
+        if right is :ad(a) and left is :ad(b) and @problem.rivals[a][b] { continue }
 
         var cost = step.cost
         @charge(edit cost, before, page, right, across: left)
