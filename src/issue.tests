@@ -1,3 +1,5 @@
+import ./samples
+
 const winter: Str = embed "../examples/winter.json"
 
 // Reads an issue of eight pages that has these fields too.
@@ -77,6 +79,18 @@ test "a position that's written twice in a list is one promise, however it's spe
     `)
   expect issue.ads[0].contracted == [:back_cover, :page(8)]
   expect issue.ads[0].preferred == [:facing("Review"), :back_cover]
+}
+
+// The proofs begin with the issue as it was read, so they can't see a promise that's lost here.
+test "reading keeps every article, advertisement, promise and competitor" (seed: u32) {
+  written = samples.tangled(seed, [4, 16], 8, 10)
+  var expected = copy written
+  for edit ad in expected.ads {
+    ad.contracted = Set.of(ad.contracted).keys()
+    ad.preferred = Set.of(ad.preferred).keys()
+  }
+
+  expect Issue.read(json.encode(written)) == expected
 }
 
 test "a misspelled competitor, field or position is refused" {
