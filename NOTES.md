@@ -15,6 +15,18 @@ SPEC.md is a short brief, so these were decided without the owner.
 - **Do the rules bind the old module too?** Yes. It knows about color and competitors, and it
   ignores positions. So both plans could go to the printer.
 - **How is the magazine bound?** Its folded sheets are nested and stapled, and not stacked and glued.
+- **Must more tries never give a worse plan?** Here they may, if the search still doesn't finish, so
+  keep the better of two runs. Ruling that out takes a search whose path doesn't depend on `--tries`,
+  and closing up would have to refuse a better plan that it finds by luck.
+- **Is a plan that may not be the best good enough?** It's printed, and the last line says so. Among
+  many competitors, that can happen at 16 pages. The alternative is to search with no limit.
+- **Should advertisers be listed once, to catch misspellings?** They aren't. If a bank's second
+  advertisement is misspelled, or has vowel points that the first lacks, it's another advertiser's,
+  and may face the bank's competitor with no warning.
+- **Is a group of one competitor a mistake?** It's accepted, and keeps nobody apart. So
+  `[["A"], ["B"]]`, written for `[["A", "B"]]`, lets those two share a spread.
+- **What if one article's title is another's kind?** A promise to face that name is honored by either,
+  so an editorial called "Review" counts as a review. The alternative is to refuse the file.
 
 ## Rules that must always hold
 1. Every page is accounted for: it holds the front cover, one page of an article, one advertisement,

@@ -33,7 +33,7 @@ border.
 The last line of the output says whether the search finished. In a heavily oversold issue, or even a
 small one that's full of competitors, it may run out of tries, and then prints the best plan it found.
 `--tries 50000` looks ten times as long. By default, 84 oversold pages take up to 2 seconds, 196 take
-about 10, and 388 about 45.
+10 to 20, and 388 about 45.
 
 It exits with 0 when the plans are printed, even if something is unmet, with 2 for a mistake in the
 command or the file, and with 1 if planning or printing fails.
@@ -76,7 +76,8 @@ Each run also checks that the new plan is no worse than the old one. It's proved
 compares the true numbers of advertisements left out, then of contracts unmet, and then of
 preferences unmet.
 
-**Proved.** These proofs end at the lists and the verdict. Putting those into words is only tested.
+**Proved.** These proofs begin with the issue as it was read, and end at the lists and the verdict.
+That reading loses no promise, and putting the results into words, are only tested.
 - A plan's lists of what's unmet have each contracted or preferred position exactly when the plan
   doesn't honor it, and each advertisement exactly when it has no page. They have nothing else, and
   for an issue that was read from a file, nothing twice.
@@ -94,6 +95,8 @@ The compiler also checks that the search reads no clock, file or fresh random nu
 - That a finished search has the best plan. It's compared with every possible plan for issues of 8 and
   12 pages, and with an exact model for up to 48 pages and ten advertisements. Those issues have
   overlapping groups of competitors, and some of the searches are cut short at each of their stages.
+- That a hundred 16-page issues full of competitors get their best plan, finished or not. A rare one
+  like them doesn't.
 - That the old plan is kept if none is better.
 - That closing up articles costs no promise, and that no plan with the advertisements in the same
   order has fewer pages inside articles. Beyond that, keeping them in one piece and shifting them
