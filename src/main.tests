@@ -59,6 +59,91 @@ test "a bank doesn't face its competitor because its Ltd. was typed with gershay
   })
 }
 
+// Expects both plans to be this drawing, with nothing unmet. It has < and > for the isolate marks.
+fn expect_plans(source: Str, page_count: Int, drawing: Str) {
+  plan = drawing.replace("<", "\u{2068}").replace(">", "\u{2069}")
+    + "\n\nAdvertisements left out: none\nContracted positions unmet: none\nPreferences unmet: none"
+  stdout = "Spring: {page_count} pages\nColor pages (in a double border): none\n\n"
+    + "THE OLD PLAN: first gaps\n\n{plan}\n\n"
+    + "THE NEW PLAN: promised positions\n\n{plan}\nArticles shifted: none\n\n"
+    + "No plan with this running order does better by the advertisers.\n"
+  with_issue(source, () => {
+    expect run_command("issue.json") == CommandResult { exit_code: 0, stdout }
+  })
+}
+
+fn expect_refusal(source: Str, complaint: Str) {
+  with_issue(source, () => {
+    expect run_command("issue.json")
+      == CommandResult { exit_code: 2, stderr: "flatplan: issue.json: {complaint}\n" }
+  })
+}
+
+test "a bank doesn't face its competitor because its name has vowel points" with scenarios {
+  source = `
+    {"title": "Spring", "sheets": [{"pages": 4}],
+      "ads": [{"advertiser": "בַּנְק תָּבוֹר"}, {"advertiser": "בנק כרמל"}, {"advertiser": "בנק תבור"}],
+      "competitors": [["בנק תבור", "בנק כרמל"]]}
+    `
+  drawing = """
+    ┌─────── 3 ───────┐┌─────── 2 ───────┐   ┌─────── 1 ───────┐
+    │ AD 3            ││ AD 1            │   │ COVER           │
+    │ <בַּנְק תָּבוֹר>        ││ <בַּנְק תָּבוֹר>        │   │ Spring          │
+    └─────────────────┘└─────────────────┘   └─────────────────┘
+                                                                ┌─────── 4 ───────┐
+                                                                │ AD 2            │
+                                                                │ <בנק כרמל>        │
+                                                                └─────────────────┘
+    """
+  expect_plans(source, 4, drawing)
+}
+
+test "a bank that's spelled with another letter is another advertiser" with scenarios {
+  source = `
+    {"title": "Spring", "sheets": [{"pages": 4}],
+      "ads": [{"advertiser": "בנק טבור"}, {"advertiser": "בנק כרמל"}, {"advertiser": "בנק תבור"}],
+      "competitors": [["בנק תבור", "בנק כרמל", "בַּנְק תָּבוֹר"]]}
+    `
+  drawing = """
+    ┌─────── 3 ───────┐┌─────── 2 ───────┐   ┌─────── 1 ───────┐
+    │ AD 2            ││ AD 1            │   │ COVER           │
+    │ <בנק כרמל>        ││ <בנק טבור>        │   │ Spring          │
+    └─────────────────┘└─────────────────┘   └─────────────────┘
+                                                                ┌─────── 4 ───────┐
+                                                                │ AD 3            │
+                                                                │ <בנק תבור>        │
+                                                                └─────────────────┘
+    """
+  expect_plans(source, 4, drawing)
+}
+
+test "a title or a kind is faced however it's pointed" with scenarios {
+  source = `
+    {"title": "Spring", "sheets": [{"pages": 4}],
+      "articles": [{"title": "שִׁירֵי־יָם", "kind": "שירה", "pages": 1}],
+      "ads": [{"advertiser": "Alon Books",
+        "contracted": [{"facing": "שירי-ים"}], "preferred": [{"facing": "שִׁירָ֑ה"}]}]}
+    `
+  drawing = """
+    ┌─────── 3 ───────┐┌─────── 2 ───────┐   ┌─────── 1 ───────┐
+    │ AD 1            ││ <1/1 שירה>        │   │ COVER           │
+    │ Alon Books      ││ <שִׁירֵי־יָם>         │   │ Spring          │
+    └─────────────────┘└─────────────────┘   └─────────────────┘
+                                                                ┌─────── 4 ───────┐
+                                                                │ (filler)        │
+                                                                │                 │
+                                                                └─────────────────┘
+    """
+  expect_plans(source, 4, drawing)
+}
+
+test "a name with nothing but points is blank" with scenarios {
+  expect_refusal(
+    `{"title": "Spring", "sheets": [{"pages": 4}], "ads": [{"advertiser": "\u05b8\u05bc"}]}`,
+    `"ads[0].advertiser": can't be blank`,
+  )
+}
+
 test "a missing or mistaken file is refused" with scenarios {
   with_issue(`{"title": "Winter", "sheets": [{"pages": 6}]}`, () => {
     expect run_command("x")
