@@ -71,6 +71,22 @@ test "two names are one exactly when they have the same marks, however those are
   }
 }
 
+test "pointing changes neither who competes nor which article is to be faced" (seed: u32) {
+  fields = `
+    "articles": [{"title": "שירי־ים", "kind": "שירה", "pages": 1},
+      {"title": "גלים", "kind": "שירה", "pages": 1}],
+    "ads": [{"advertiser": "תבור בע\u05f4מ", "contracted": [{"facing": "שירי-ים"}]},
+      {"advertiser": "Bank כרמל", "preferred": [{"facing": "שירה"}]},
+      {"advertiser": "תבור  בע\"מ"}, {"advertiser": "טבור בע\u05f4מ"}],
+    "competitors": [["\u200fתבור בע''מ", "BANK כרמל"]]
+    `
+  issue = eight_pages(samples.pointed(seed, fields))
+  rivals = List.filled_by(4, ad => [0, 1, 2, 3].filter(other => issue.are_competitors(ad, other)))
+  expect rivals == [[1], [0, 2], [1], []]
+  expect issue.ads[0].contracted == [:facing(issue.articles[0].title)]
+  expect issue.ads[1].preferred is [:facing(kind)] and issue.articles.all(it => it.kind == kind)
+}
+
 test "a position that's written twice in a list is one promise, however it's spelled" {
   issue = eight_pages(`
     "ads": [{"advertiser": "A",

@@ -1,16 +1,8 @@
+import ./samples { characters, hebrew_points }
+
 // Returns every letter of the scripts that have these names.
 fn letters(scripts: Str) -> List<Char> {
-  var found = List<Char>()
-  for script in scripts.words() {
-    bounds = unicode.property_ranges(script) else panic("{script} is a script")
-    for range in bounds.chunks(2) {
-      for code in range[0]..=range[1] {
-        if Char.of(u32(code)) is some(char) and unicode.is_letter(char) { found.push(char) }
-      }
-    }
-  }
-
-  found
+  scripts.words().list().flat_map(characters).filter(unicode.is_letter)
 }
 
 test "a letter of any right-to-left script gets a name isolated" {
@@ -28,4 +20,43 @@ test "a name in a left-to-right script is printed bare" {
   for letter in letters("Latin Cyrillic Greek Armenian Georgian Ethiopic Devanagari Hiragana") {
     expect isolated("1 {letter}") == "1 {letter}"
   }
+}
+
+// Unicode's single characters for a pointed letter, and in the same order, their bare letters.
+const pointed_letters = "\u{fb1d}\u{fb1f}\u{fb2a}\u{fb2b}\u{fb2c}\u{fb2d}\u{fb2e}\u{fb2f}\u{fb30}"
+  + "\u{fb31}\u{fb32}\u{fb33}\u{fb34}\u{fb35}\u{fb36}\u{fb38}\u{fb39}\u{fb3a}"
+  + "\u{fb3b}\u{fb3c}\u{fb3e}\u{fb40}\u{fb41}\u{fb43}\u{fb44}\u{fb46}\u{fb47}"
+  + "\u{fb48}\u{fb49}\u{fb4a}\u{fb4b}\u{fb4c}\u{fb4d}\u{fb4e}"
+
+const bare_letters = "יײששששאאאבגדהוזטיךכלמנסףפצקרשתובכפ"
+
+fn bare(char: Char) -> Text {
+  if hebrew_points().has(char) { return "" }
+  at = pointed_letters.char_list().find(char) else return "{char}"
+  "{bare_letters.char_list()[at]}"
+}
+
+test "two Hebrew characters match exactly when they're the same without their points" {
+  hebrew = characters("Hebrew").map(char => (key("א{char}ב"), bare(char)))
+  for (one_key, one_bare) in hebrew {
+    for (other_key, other_bare) in hebrew {
+      expect (one_key == other_key) == (one_bare == other_bare)
+    }
+  }
+}
+
+test "points with no letter are blank, and aren't a word of a name" {
+  for point in hebrew_points() {
+    expect Name.of("{point}") is none and Name.of("{point} \u{200f}{point}") is none
+    expect key("{point} א {point} ב {point}") == key("א ב")
+  }
+}
+
+test "a visible mark of any other script makes another name" {
+  for mark in characters("Mark") {
+    if unicode.script(mark) is :hebrew or unicode.is_default_ignorable(mark) { continue }
+    expect key("e{mark}") != key("e") and key("א{mark}") != key("א")
+  }
+
+  expect key("Caf\u{e9}") == key("CAFE\u{301}") and key("Caf\u{e9}") != key("Cafe")
 }

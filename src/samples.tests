@@ -1,5 +1,6 @@
-// Makes up issues for the tests.
+// Makes up issues and names for the tests.
 import random { Rng }
+import unicode
 import ./issue { Ad, Article, ColorSides, Issue, Position, Sheet }
 import ./names { Name }
 import ./old_module { old_plan }
@@ -146,4 +147,34 @@ pub fn crowded(seed: Int) -> Issue {
   var issue = oversold(seed, [16, 16, 32], 21, 20)
   for edit ad in issue.ads { ad.preferred.push(:facing("review")) }
   issue
+}
+
+// Returns every character of one of Unicode's scripts or categories.
+pub fn characters(property: Str) -> List<Char> {
+  bounds = unicode.property_ranges(property) else panic("Unicode has {property}")
+  var found = List<Char>()
+  for range in bounds.chunks(2) {
+    for code in range[0]..=range[1] {
+      if Char.of(u32(code)) is some(char) { found.push(char) }
+    }
+  }
+
+  found
+}
+
+// Returns the points and the cantillation marks, by Unicode's tables and not the program's.
+pub fn hebrew_points() -> List<Char> {
+  characters("Hebrew").filter(char => unicode.category(char) is :nonspacing_mark)
+}
+
+// Returns the text with any points after its Hebrew letters, so that a name is seldom alike twice.
+pub fn pointed(seed: Int, text: Str) -> Text {
+  points = hebrew_points()
+  var rng = random.new(seed), typed = ""
+  for char in text.chars {
+    typed.push_char(char)
+    while char is 'א'..='ת' and rng.chance(0.3) { typed.push_char(one_of(edit rng, points)) }
+  }
+
+  typed
 }
