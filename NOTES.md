@@ -21,8 +21,8 @@ SPEC.md is a short brief, so these were decided without the owner.
 - **Is a plan that may not be the best good enough?** It's printed, and the last line says so. Among
   many competitors, that can happen at 16 pages. The alternative is to search with no limit.
 - **Should advertisers be listed once, to catch misspellings?** They aren't. If a bank's second
-  advertisement is misspelled, or has vowel points that the first lacks, it's another advertiser's,
-  and may face the bank's competitor with no warning.
+  advertisement is misspelled, it's another advertiser's, and may face the bank's competitor with no
+  warning.
 - **Is a group of one competitor a mistake?** It's accepted, and keeps nobody apart. So
   `[["A"], ["B"]]`, written for `[["A", "B"]]`, lets those two share a spread.
 - **What if one article's title is another's kind?** A promise to face that name is honored by either,
@@ -33,15 +33,19 @@ SPEC.md is a short brief, so these were decided without the owner.
    or filler. No page of an article is lost or printed twice, and no advertisement runs twice.
 2. Each article's pages stay in reading order, and the articles stay in the editor's order.
 3. A color advertisement only ever lands on a page that's printed in color.
-4. Competing advertisers never share a spread.
+4. Competing advertisers never share a spread, however their names are pointed.
 5. A contracted position is honored or reported as unmet, and so is a preference. An advertisement
    that gets no page is reported too.
 6. The new plan is never worse than the old module's.
 
 ## Other rules
-- Names that differ only in case, extra spaces, invisible marks or the style of their quotes and dashes
-  are the same name, and are shown as they were first spelled. A geresh is an apostrophe, gershayim
-  are a double quote or two apostrophes, and a maqaf is a hyphen. Control characters are dropped.
+- Names that differ only in case, extra spaces, invisible marks, Hebrew points and cantillation marks
+  or the style of their quotes and dashes are the same name, and are shown as they were first spelled.
+  A geresh is an apostrophe, gershayim are a double quote or two apostrophes, and a maqaf is a hyphen.
+  Control characters are dropped. Different letters, and accents in other scripts, make different names.
+- Every Hebrew mark that sits on a letter is ignored, with dagesh, the shin and sin dots and the
+  Masoretic dots among them. A single character for a pointed letter, such as U+FB2A, matches the bare
+  letter. A name with nothing but such marks is blank, and is refused.
 - A competitor with no advertisement in the issue is refused, since it's probably misspelled. So is an
   unknown field, and so are articles that overlap or don't fit as pencilled.
 - An advertiser may face its own advertisement.

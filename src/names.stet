@@ -1,5 +1,6 @@
 // Names as people type them. Hebrew that's pasted from elsewhere often has invisible direction
-// marks in it, and keyboards differ in their quotes. Neither may make one advertiser into two.
+// marks or vowel points in it, and keyboards differ in their quotes. None of those may make one
+// advertiser into two.
 import unicode
 
 pub type Name = Text where not key(it).is_empty(), "can't be blank"
@@ -23,19 +24,27 @@ fn printable(name: Str) -> Text {
 }
 
 // Two names have the same key if they differ only in case, extra spaces, invisible
-// characters or the style of their quotes and dashes.
+// characters, Hebrew points or the style of their quotes and dashes.
 fn key(name: Str) -> Text {
-  var visible = ""
-  for char in name.chars {
-    if not unicode.is_default_ignorable(char) { visible.push_char(char) }
+  // NFD splits a pointed letter that's one character, such as U+FB2A, into a letter and its points.
+  var kept = ""
+  for char in unicode.nfd(name).chars {
+    if not (unicode.is_default_ignorable(char) or is_hebrew_point(char)) { kept.push_char(char) }
   }
 
   var plain = ""
-  for char in unicode.name_key(printable(visible)).chars {
+  for char in unicode.name_key(printable(kept)).chars {
     if plain_mark(char) is some(mark) { plain.add(mark) } else { plain.push_char(char) }
   }
 
   plain
+}
+
+// Cantillation marks count too. The gaps between the ranges are punctuation, such as the maqaf.
+table is_hebrew_point(char: Char) -> Bool {
+  '\u{591}'..='\u{5bd}' or '\u{5bf}' or '\u{5c1}'..='\u{5c2}' => true
+  '\u{5c4}'..='\u{5c5}' or '\u{5c7}' or '\u{fb1e}' => true
+  else => false
 }
 
 // Gives quotes and dashes one form each, with Hebrew's geresh, gershayim and maqaf among them. A
