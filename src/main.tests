@@ -144,6 +144,23 @@ test "a name with nothing but points is blank" with scenarios {
   )
 }
 
+test "two competitors who were each put in a group of their own are refused" with scenarios {
+  source = `
+    {"title": "Spring", "sheets": [{"pages": 4}],
+      "ads": [{"advertiser": "A"}, {"advertiser": "B"}], "competitors": [["A"], ["B"]]}
+    `
+  expect_refusal(source, "competitor group 1 needs at least two different advertisers")
+}
+
+test "a group may repeat a name, but two spellings of one aren't a group" with scenarios {
+  source = `
+    {"title": "Spring", "sheets": [{"pages": 4}],
+      "ads": [{"advertiser": "תבור"}, {"advertiser": "כרמל"}],
+      "competitors": [["תבור", "כרמל", "תבור"], ["תבור", "תָּבוֹר"], []]}
+    `
+  expect_refusal(source, "competitor group 2 needs at least two different advertisers")
+}
+
 test "a missing or mistaken file is refused" with scenarios {
   with_issue(`{"title": "Winter", "sheets": [{"pages": 6}]}`, () => {
     expect run_command("x")
