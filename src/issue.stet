@@ -83,6 +83,19 @@ pub fn Issue.read(source: [u8]) -> Issue {
     }
   }
 
+  // Every group has two advertisers to keep apart.
+  claim if succeeds {
+    every group in result.competitors {
+      any one in result.ads {
+        any other in result.ads {
+          one.advertiser != other.advertiser
+            and group.has(one.advertiser)
+            and group.has(other.advertiser)
+        }
+      }
+    }
+  }
+
   var issue = json.decode_strict<Issue>(source)
   issue.respell_names()
   for edit ad in issue.ads {

@@ -117,6 +117,31 @@ test "a misspelled competitor, field or position is refused" {
   expect complaint(`"ads": [{"advertiser": " \u200f"}]`).contains("can't be blank")
 }
 
+// Each group comes with how many different advertisers it has.
+const groups: List<(Text, Int)> = [
+  (`[]`, 0),
+  (`["B"]`, 1),
+  (`["A", "A"]`, 1),
+  (`["A", " a", "A\u05b8"]`, 1),
+  (`["A", "B"]`, 2),
+  (`["A", "a", "B"]`, 2),
+  (`["C", "B", "C"]`, 2),
+  (`["A", "B", "C"]`, 3),
+]
+
+test "a file is refused exactly when a group lacks two advertisers, and for the first such group" {
+  chosen = [each(0..groups.size), each(0..groups.size), each(0..groups.size)].map(at => groups[at])
+  expected: Text = match chosen.find_where(((_, advertisers)) => advertisers < 2) {
+    some(at) => "competitor group {at + 1} needs at least two different advertisers"
+    none => "accepted"
+  }
+
+  fields = `
+    "ads": [{"advertiser": "A"}, {"advertiser": "B"}, {"advertiser": "C"}], "competitors": [GROUPS]
+    `
+  expect complaint(fields.replace("GROUPS", chosen.map(it => it.0).join(", "))) == expected
+}
+
 test "an issue needs sheets that can be folded" {
   expect Issue.read(`{"title": "T", "sheets": []}`) fails Mistake.no_sheets
   expect Issue.read(`{"title": "T", "sheets": [{"pages": 6}]}`) fails json.Error { .. }
