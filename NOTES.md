@@ -23,8 +23,6 @@ SPEC.md is a short brief, so these were decided without the owner.
 - **Should advertisers be listed once, to catch misspellings?** They aren't. If a bank's second
   advertisement is misspelled, it's another advertiser's, and may face the bank's competitor with no
   warning.
-- **Is a group of one competitor a mistake?** It's accepted, and keeps nobody apart. So
-  `[["A"], ["B"]]`, written for `[["A", "B"]]`, lets those two share a spread.
 - **What if one article's title is another's kind?** A promise to face that name is honored by either,
   so an editorial called "Review" counts as a review. The alternative is to refuse the file.
 
@@ -37,6 +35,7 @@ SPEC.md is a short brief, so these were decided without the owner.
 5. A contracted position is honored or reported as unmet, and so is a preference. An advertisement
    that gets no page is reported too.
 6. The new plan is never worse than the old module's.
+7. In an accepted file, every group of competitors has two advertisers to keep apart.
 
 ## Other rules
 - Names that differ only in case, extra spaces, invisible marks, Hebrew points and cantillation marks

@@ -61,7 +61,8 @@ command or the file, and with 1 if planning or printing fails.
   positions are any of `back_cover`, `inside_front_cover`, `inside_back_cover`, `center_spread`,
   `front_half`, `left_page`, `right_page`, `{"page": 7}`, and `{"facing": "review"}`, which takes an
   article's kind or its title.
-- **Competitors** are groups of advertisers who must not share a spread.
+- **Competitors** are groups of advertisers who must not share a spread. A group is refused unless it
+  has two different advertisers, once spellings are matched. It may repeat a name.
 
 ## What's proved, checked and tested
 **Checked on every run.** Both plans go through a check before they're printed. It's proved that no

@@ -58,6 +58,7 @@ pub type Mistake =
   | starts_too_early(title: Text, first_free: Int)
   | runs_past_the_end(title: Text, last_page: Int)
   | unknown_competitor(Text)
+  | group_too_small(number: Int)
 
 pub Mistake is Shown {
   fn text(self) -> LogLine {
@@ -68,6 +69,8 @@ pub Mistake is Shown {
       :runs_past_the_end(title, last_page) =>
         "the article {quoted(title)} runs past the last page, which is {last_page}"
       :unknown_competitor(name) => "the competitor {quoted(name)} has no advertisement"
+      :group_too_small(number) =>
+        "competitor group {number} needs at least two different advertisers"
     }
   }
 }
@@ -83,17 +86,8 @@ pub fn Issue.read(source: [u8]) -> Issue {
     }
   }
 
-  // Every group has two advertisers to keep apart.
   claim if succeeds {
-    every group in result.competitors {
-      any one in result.ads {
-        any other in result.ads {
-          one.advertiser != other.advertiser
-            and group.has(one.advertiser)
-            and group.has(other.advertiser)
-        }
-      }
-    }
+    every group in result.competitors { has_two_advertisers(group, result.ads) }
   }
 
   var issue = json.decode_strict<Issue>(source)
@@ -105,15 +99,28 @@ pub fn Issue.read(source: [u8]) -> Issue {
 
   if issue.sheets.is_empty() { fail Mistake.no_sheets }
   _ = issue.pencilled_starts()
+  issue.check_competitors()
+  issue
+}
+
+spec fn has_two_advertisers(group: [Name], ads: [Ad]) -> Bool {
+  (every name in group { ads.any(ad => ad.advertiser == name) })
+    and any name in group { name != group[0] }
+}
+
+fn Issue.check_competitors(self) {
+  claim succeeds == every group in @competitors { has_two_advertisers(group, @ads) }
 
   // A misspelled competitor would otherwise be free to share a spread with its rivals.
-  for group in issue.competitors {
-    for name in group {
-      if not issue.ads.any(ad => ad.advertiser == name) { fail Mistake.unknown_competitor(name) }
+  for group in @competitors {
+    if group.first_where(name => not @ads.any(ad => ad.advertiser == name)) is some(unknown) {
+      fail Mistake.unknown_competitor(unknown)
     }
   }
 
-  issue
+  for at, group in @competitors {
+    if group.all(name => name == group[0]) { fail Mistake.group_too_small(at + 1) }
+  }
 }
 
 // Gives each name one spelling throughout, so that the rest of the program can compare with `==`.

@@ -37,10 +37,11 @@ test "a name has one spelling however it's typed" {
   issue = eight_pages(`
     "articles": [{"title": "A", "kind": "Review", "pages": 1}],
     "ads": [{"advertiser": "Bank  One", "contracted": [{"facing": "review"}]},
-      {"advertiser": "\u200fbank one", "preferred": [{"facing": "a "}]}],
-    "competitors": [["BANK ONE"]]
+      {"advertiser": "\u200fbank one", "preferred": [{"facing": "a "}]}, {"advertiser": "Rival"}],
+    "competitors": [["BANK ONE", "rival"]]
     `)
-  expect issue.ads.all(ad => ad.advertiser == "Bank One") and issue.competitors == [["Bank One"]]
+  expect issue.ads.map(ad => ad.advertiser) == ["Bank One", "Bank One", "Rival"]
+  expect issue.competitors == [["Bank One", "Rival"]]
   expect issue.ads[0].contracted == [:facing("Review")] and issue.ads[1].preferred == [:facing("A")]
 }
 
@@ -99,7 +100,12 @@ test "a position that's written twice in a list is one promise, however it's spe
 
 // The proofs begin with the issue as it was read, so they can't see a promise that's lost here.
 test "reading keeps every article, advertisement, promise and competitor" (seed: u32) {
-  written = samples.tangled(seed, [4, 16], 8, 10)
+  var written = samples.tangled(seed, [4, 16], 8, 10)
+  while written.competitors.find_where(group => group.size < 2) is some(at) {
+    expect Issue.read(json.encode(written)) fails Mistake.group_too_small(_)
+    _ = written.competitors.remove(at)
+  }
+
   var expected = copy written
   for edit ad in expected.ads {
     ad.contracted = Set.of(ad.contracted).keys()
@@ -140,6 +146,14 @@ test "a file is refused exactly when a group lacks two advertisers, and for the 
     "ads": [{"advertiser": "A"}, {"advertiser": "B"}, {"advertiser": "C"}], "competitors": [GROUPS]
     `
   expect complaint(fields.replace("GROUPS", chosen.map(it => it.0).join(", "))) == expected
+}
+
+test "a group that's too small is reported after the other mistakes" {
+  expect complaint(`"ads": [{"advertiser": "A"}], "competitors": [[], ["A"], ["B"]]`)
+    == `the competitor "B" has no advertisement`
+  expect complaint(`"competitors": [[]], "articles": [{"title": "A", "pages": 8}]`)
+    == `the article "A" runs past the last page, which is 8`
+  expect Issue.read(`{"title": "T", "competitors": [[]], "sheets": []}`) fails Mistake.no_sheets
 }
 
 test "an issue needs sheets that can be folded" {
