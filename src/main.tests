@@ -161,6 +161,43 @@ test "a group may repeat a name, but two spellings of one aren't a group" with s
   expect_refusal(source, "competitor group 2 needs at least two different advertisers")
 }
 
+test "an editorial that's titled Review can't pass for a review" with scenarios {
+  source = `
+    {"title": "Spring", "sheets": [{"pages": 4}],
+      "articles": [{"title": "Review", "kind": "editorial", "pages": 1},
+        {"title": "Three Novels", "kind": "review", "pages": 1, "starts": 4}],
+      "ads": [{"advertiser": "Alon Books", "contracted": [{"facing": "review"}]}]}
+    `
+  expect_refusal(source, `"Review" is one article's title and another's kind`)
+}
+
+test "a title may be the article's own kind, or a kind that nobody asks to face" with scenarios {
+  source = `
+    {"title": "Spring", "sheets": [{"pages": 8}],
+      "articles": [{"title": "Poetry", "kind": "poetry", "pages": 1},
+        {"title": "Review", "kind": "editorial", "pages": 1, "starts": 4},
+        {"title": "Three Novels", "kind": "review", "pages": 2},
+        {"title": "Sea Songs", "kind": "poetry", "pages": 2}],
+      "ads": [{"advertiser": "Alon Books", "contracted": [{"facing": "poetry"}]}],
+      "competitors": []}
+    `
+  drawing = """
+    ┌─────── 3 ───────┐┌─────── 2 ───────┐   ┌─────── 1 ───────┐
+    │ AD 1            ││ 1/1 Poetry      │   │ COVER           │
+    │ Alon Books      ││ Poetry          │   │ Spring          │
+    └─────────────────┘└─────────────────┘   └─────────────────┘
+    ┌─────── 7 ───────┐┌─────── 6 ───────┐   ┌─────── 5 ───────┐┌─────── 4 ───────┐
+    │ 1/2 Poetry      ││ 2/2 Review      │   │ 1/2 Review      ││ 1/1 editorial   │
+    │ Sea Songs       ││ Three Novels    │   │ Three Novels    ││ Review          │
+    └─────────────────┘└─────────────────┘   └─────────────────┘└─────────────────┘
+                                                                ┌─────── 8 ───────┐
+                                                                │ 2/2 Poetry      │
+                                                                │ Sea Songs       │
+                                                                └─────────────────┘
+    """
+  expect_plans(source, 8, drawing)
+}
+
 test "a missing or mistaken file is refused" with scenarios {
   with_issue(`{"title": "Winter", "sheets": [{"pages": 6}]}`, () => {
     expect run_command("x")
