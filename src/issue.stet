@@ -90,6 +90,8 @@ pub fn Issue.read(source: [u8]) -> Issue {
     every group in result.competitors { has_two_advertisers(group, result.ads) }
   }
 
+  claim if succeeds { result.has_clear_promises() }
+
   var issue = json.decode_strict<Issue>(source)
   issue.respell_names()
   for edit ad in issue.ads {
@@ -120,6 +122,17 @@ fn Issue.check_competitors(self) {
 
   for at, group in @competitors {
     if group.all(name => name == group[0]) { fail Mistake.group_too_small(at + 1) }
+  }
+}
+
+// Where an advertisement asks to face a kind that the issue has, no other article has that title.
+pub spec fn Issue.has_clear_promises(self) -> Bool {
+  every ad in @ads {
+    every position in ad.contracted + ad.preferred {
+      if position is :facing(kind) and @articles.any(article => article.kind == kind) {
+        every article in @articles { article.kind == kind or article.title != kind }
+      }
+    }
   }
 }
 

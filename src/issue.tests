@@ -156,6 +156,31 @@ test "a group that's too small is reported after the other mistakes" {
   expect Issue.read(`{"title": "T", "competitors": [[]], "sheets": []}`) fails Mistake.no_sheets
 }
 
+test "a name to face is refused exactly when it fits an article of that kind and one that isn't" {
+  // Each article comes with whether it's a review, and whether it only sounds like one.
+  articles: List<(Text, Bool, Bool)> = [
+    (`"title": "REVIEW", "kind": "review"`, true, false),
+    (`"title": "Novels", "kind": "REVIEW"`, true, false),
+    (`"title": "REVIEW", "kind": "essay"`, false, true),
+    (`"title": "REVIEW"`, false, true),
+    (`"title": "Novels", "kind": "essay"`, false, false),
+  ]
+  chosen = [each(0..5), each(0..5), each(0..5)].map(at => articles[at])
+  listed = chosen.map(it => `{"pages": 1, ` + it.0 + "}").join(", ")
+  fields =
+    `"articles": [` + listed + `], "ads": [{"advertiser": "A", "LIST": [{"facing": "NAME"}]}]`
+  expected = if chosen.any(it => it.1) and chosen.any(it => it.2) {
+    `"REVIEW" is one article's title and another's kind`
+  } else {
+    "accepted"
+  }
+
+  asking = fields.replace("LIST", each("contracted", "preferred"))
+  expect complaint(asking.replace("NAME", "Review")) == expected
+  expect complaint(asking.replace("NAME", "essay")) == "accepted"
+  expect complaint(asking.replace("NAME", "novels")) == "accepted"
+}
+
 test "an issue needs sheets that can be folded" {
   expect Issue.read(`{"title": "T", "sheets": []}`) fails Mistake.no_sheets
   expect Issue.read(`{"title": "T", "sheets": [{"pages": 6}]}`) fails json.Error { .. }

@@ -1,5 +1,6 @@
 // Judges a plan by what the advertisers were promised.
 import ./issue { Ad, Issue, Position, has_no_repeats }
+import ./names { Name }
 import ./plan { Plan }
 import ./spreads { is_right_page, page_facing, spread_of }
 
@@ -170,6 +171,32 @@ pub fn unmet(plan: Plan) -> Unmet {
   }
 
   found
+}
+
+// A promise to face a kind that the issue has is only called honored opposite that kind.
+pub proof fn no_title_passes_for_a_kind(plan: Plan, promise: Promise, kind: Name) {
+  require plan.issue.has_clear_promises()  // `Issue.read` sees to that.
+  require promise.ad < plan.issue.ads.size and promise.position == :facing(kind)
+  require plan.issue.articles.any(article => article.kind == kind)
+
+  claim if plan.issue.ads[promise.ad].contracted.has(promise.position) {
+    unmet(plan).contracted.has(promise) or faces_kind(plan, promise.ad, kind)
+  }
+
+  claim if plan.issue.ads[promise.ad].preferred.has(promise.position) {
+    unmet(plan).preferred.has(promise) or faces_kind(plan, promise.ad, kind)
+  }
+}
+
+spec fn faces_kind(plan: Plan, ad: Int, kind: Name) -> Bool {
+  any at in 0..plan.pages.size {
+    plan.pages[at] is :ad(placed) and placed == ad and any other in 0..plan.pages.size {
+      spread_of(other + 1) == spread_of(at + 1)
+        and plan.pages[other] is :article(shown)
+        and plan.issue.articles.get(shown.article) is some(article)
+        and article.kind == kind
+    }
+  }
 }
 
 fn broken(plan: Plan, ad: Size, positions: [Position]) -> List<Promise> {
