@@ -23,8 +23,6 @@ SPEC.md is a short brief, so these were decided without the owner.
 - **Should advertisers be listed once, to catch misspellings?** They aren't. If a bank's second
   advertisement is misspelled, it's another advertiser's, and may face the bank's competitor with no
   warning.
-- **What if one article's title is another's kind?** A promise to face that name is honored by either,
-  so an editorial called "Review" counts as a review. The alternative is to refuse the file.
 
 ## Rules that must always hold
 1. Every page is accounted for: it holds the front cover, one page of an article, one advertisement,
@@ -36,6 +34,8 @@ SPEC.md is a short brief, so these were decided without the owner.
    that gets no page is reported too.
 6. The new plan is never worse than the old module's.
 7. In an accepted file, every group of competitors has two advertisers to keep apart.
+8. A promise to face a kind of article that the issue has is only called honored opposite an article
+   of that kind.
 
 ## Other rules
 - Names that differ only in case, extra spaces, invisible marks, Hebrew points and cantillation marks
@@ -47,6 +47,9 @@ SPEC.md is a short brief, so these were decided without the owner.
   letter. A name with nothing but such marks is blank, and is refused.
 - A competitor with no advertisement in the issue is refused, since it's probably misspelled. So is an
   unknown field, and so are articles that overlap or don't fit as pencilled.
+- Only one mistake in a file is reported. Any other comes before a group with too few advertisers, and
+  the first such group before an unclear name to face. Those names go by advertisement, with contracts
+  before preferences.
 - An advertiser may face its own advertisement.
 - A promise of a page or an article that the issue lacks isn't an error. It's reported as unmet.
 - An advertisement that's left out has all of its positions reported as unmet.

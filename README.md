@@ -60,7 +60,8 @@ command or the file, and with 1 if planning or printing fails.
 - **Ads** take a page each, and are numbered in the file's order. Their `contracted` and `preferred`
   positions are any of `back_cover`, `inside_front_cover`, `inside_back_cover`, `center_spread`,
   `front_half`, `left_page`, `right_page`, `{"page": 7}`, and `{"facing": "review"}`, which takes an
-  article's kind or its title.
+  article's kind or its title. It's refused if it's one article's kind and also the title of another
+  that isn't of that kind, as with an editorial titled "Review" in an issue that has reviews.
 - **Competitors** are groups of advertisers who must not share a spread. A group is refused unless it
   has two different advertisers, once spellings are matched. It may repeat a name.
 

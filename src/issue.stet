@@ -59,6 +59,7 @@ pub type Mistake =
   | runs_past_the_end(title: Text, last_page: Int)
   | unknown_competitor(Text)
   | group_too_small(number: Int)
+  | unclear_subject(Text)
 
 pub Mistake is Shown {
   fn text(self) -> LogLine {
@@ -71,6 +72,7 @@ pub Mistake is Shown {
       :unknown_competitor(name) => "the competitor {quoted(name)} has no advertisement"
       :group_too_small(number) =>
         "competitor group {number} needs at least two different advertisers"
+      :unclear_subject(name) => "{quoted(name)} is one article's title and another's kind"
     }
   }
 }
@@ -102,6 +104,7 @@ pub fn Issue.read(source: [u8]) -> Issue {
   if issue.sheets.is_empty() { fail Mistake.no_sheets }
   _ = issue.pencilled_starts()
   issue.check_competitors()
+  issue.check_promises()
   issue
 }
 
@@ -131,6 +134,20 @@ pub spec fn Issue.has_clear_promises(self) -> Bool {
     every position in ad.contracted + ad.preferred {
       if position is :facing(kind) and @articles.any(article => article.kind == kind) {
         every article in @articles { article.kind == kind or article.title != kind }
+      }
+    }
+  }
+}
+
+fn Issue.check_promises(self) {
+  claim succeeds == @has_clear_promises()
+
+  for ad in @ads {
+    for position in ad.contracted + ad.preferred {
+      if position is :facing(subject)
+          and @articles.any(article => article.kind == subject)
+          and @articles.any(article => article.title == subject and article.kind != subject) {
+        fail Mistake.unclear_subject(subject)
       }
     }
   }

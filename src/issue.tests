@@ -181,6 +181,27 @@ test "a name to face is refused exactly when it fits an article of that kind and
   expect complaint(asking.replace("NAME", "novels")) == "accepted"
 }
 
+test "unclear names are reported last, by advertisement, with contracts before preferences" {
+  articles = `
+    "articles": [{"title": "Essay", "kind": "Review", "pages": 1},
+      {"title": "review", "kind": "essay", "pages": 1}],
+    `
+  one_ad = `
+    "ads": [{"advertiser": "A", "preferred": [{"facing": "essay"}],
+      "contracted": ["back_cover", {"facing": "REVIEW"}, {"facing": "essay"}]}]
+    `
+  two_ads = `
+    "ads": [{"advertiser": "A", "preferred": [{"facing": "REVIEW"}]},
+      {"advertiser": "B", "contracted": [{"facing": "essay"}]}]
+    `
+  fields = articles + each(one_ad, two_ads)
+  expect complaint(fields) == `"Review" is one article's title and another's kind`
+  expect complaint(fields + `, "competitors": [["A"]]`)
+    == "competitor group 1 needs at least two different advertisers"
+  expect complaint(fields + `, "competitors": [["A", "C"]]`)
+    == `the competitor "C" has no advertisement`
+}
+
 test "an issue needs sheets that can be folded" {
   expect Issue.read(`{"title": "T", "sheets": []}`) fails Mistake.no_sheets
   expect Issue.read(`{"title": "T", "sheets": [{"pages": 6}]}`) fails json.Error { .. }

@@ -220,6 +220,11 @@ test "a complaint shows a name as it was typed, even with a quote in it" with sc
       `"articles": [{"title": "NAME", "pages": 4}]`,
       "the article \"NAME\" runs past the last page, which is 4",
     ),
+    (
+      `"articles": [{"title": "NAME", "pages": 1}, {"title": "A", "kind": "NAME\u05b0", "pages": 1}], `
+        + `"ads": [{"advertiser": "A", "preferred": [{"facing": "NAME\u05b8"}]}]`,
+      "\"NAME\" is one article's title and another's kind",
+    ),
   )
 
   source = `{"title": "T", "sheets": [{"pages": 4}], ` + fields.replace("NAME", `תנ\"ך`) + "}"
