@@ -1,28 +1,7 @@
 # Notes
 
 ## Open questions
-SPEC.md is a short brief, so these were decided without the owner.
-
-- **Are there half-page advertisements?** Here every advertisement takes one whole page.
-- **May an advertisement interrupt an article?** Yes, since the brief only asks that the article's
-  pages stay in order. The search looks for a way around it, unless that would cost a promise.
-- **May articles change places?** No. They shift forward and back, in the editor's running order.
-- **Is it better to break a contract or to leave an advertisement out?** To break the contract. The
-  search wants the fewest advertisements left out, then the fewest contracted positions unmet, and
-  then the fewest preferences unmet.
-- **Is a position that's written twice a mistake?** It's accepted, and counts as one promise. One
-  that's in both of an advertisement's lists counts as a contract and as a preference.
-- **Do the rules bind the old module too?** Yes. It knows about color and competitors, and it
-  ignores positions. So both plans could go to the printer.
-- **How is the magazine bound?** Its folded sheets are nested and stapled, and not stacked and glued.
-- **Must more tries never give a worse plan?** Here they may, if the search still doesn't finish, so
-  keep the better of two runs. Ruling that out takes a search whose path doesn't depend on `--tries`,
-  and closing up would have to refuse a better plan that it finds by luck.
-- **Is a plan that may not be the best good enough?** It's printed, and the last line says so. Among
-  many competitors, that can happen at 16 pages. The alternative is to search with no limit.
-- **Should advertisers be listed once, to catch misspellings?** They aren't. If a bank's second
-  advertisement is misspelled, it's another advertiser's, and may face the bank's competitor with no
-  warning.
+None.
 
 ## Rules that must always hold
 1. Every page is accounted for: it holds the front cover, one page of an article, one advertisement,
@@ -38,6 +17,19 @@ SPEC.md is a short brief, so these were decided without the owner.
    of that kind.
 
 ## Other rules
+- Every advertisement takes one whole page.
+- An advertisement may interrupt an article. The search looks for a way around that, unless it would
+  cost a promise.
+- The running order is fixed. Articles shift forward and back, and never change places.
+- A contract is broken before an advertisement is left out. The search wants the fewest advertisements
+  left out, then the fewest contracted positions unmet, and then the fewest preferences unmet.
+- A position that's written twice counts as one promise. One that's in both of an advertisement's
+  lists counts as a contract and as a preference.
+- The rules bind the old module too, so both plans could go to the printer. It knows about color and
+  competitors, and it ignores positions.
+- The folded sheets are nested and stapled, and not stacked and glued.
+- A search that doesn't finish prints the best plan it found, and the last line warns of it.
+- There's no list of advertisers, and no guessing at misspellings.
 - Names that differ only in case, extra spaces, invisible marks, Hebrew points and cantillation marks
   or the style of their quotes and dashes are the same name, and are shown as they were first spelled.
   A geresh is an apostrophe, gershayim are a double quote or two apostrophes, and a maqaf is a hyphen.

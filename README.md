@@ -32,7 +32,8 @@ border.
 
 The last line of the output says whether the search finished. In a heavily oversold issue, or even a
 small one that's full of competitors, it may run out of tries, and then prints the best plan it found.
-`--tries 50000` looks ten times as long. By default, 84 oversold pages take up to 2 seconds, 196 take
+`--tries 50000` looks ten times as long. More tries can give a worse plan, if the search still doesn't
+finish, so keep the better of two runs. By default, 84 oversold pages take up to 2 seconds, 196 take
 10 to 20, and 388 about 45.
 
 It exits with 0 when the plans are printed, even if something is unmet, with 2 for a mistake in the
@@ -65,6 +66,11 @@ command or the file, and with 1 if planning or printing fails.
 - **Competitors** are groups of advertisers who must not share a spread. A group is refused unless it
   has two different advertisers, once spellings are matched. It may repeat a name.
 
+Advertisers, titles and kinds match whatever their case, extra spaces, invisible marks, style of quotes
+and dashes, or Hebrew points and cantillation marks. But an advertiser that's spelled with different
+letters is another advertiser, who may face a competitor with no warning. That includes a vav or a yod
+that's only written when the name has no points.
+
 ## What's proved, checked and tested
 **Checked on every run.** Both plans go through a check before they're printed. It's proved that no
 plan can skip the check, and that a plan passes exactly when it keeps these rules:
@@ -72,14 +78,15 @@ plan can skip the check, and that a plan passes exactly when it keeps these rule
   article is there exactly once, and no advertisement is there twice.
 - The articles' pages are in reading order.
 - A color advertisement is on a page that the old module named as a color page.
-- Competitors don't share a spread. Telling that two spellings are one advertiser is only tested.
+- Competitors don't share a spread. Telling that two spellings, pointed or not, are one advertiser is
+  only tested.
 
 Each run also checks that the new plan is no worse than the old one. It's proved that this check
 compares the true numbers of advertisements left out, then of contracts unmet, and then of
 preferences unmet.
 
 **Proved.** These proofs begin with the issue as it was read, and end at the lists and the verdict.
-That reading loses no promise, and putting the results into words, are only tested.
+That reading loses no promise, matching names, and putting the results into words, are only tested.
 - A plan's lists of what's unmet have each contracted or preferred position exactly when the plan
   doesn't honor it, and each advertisement exactly when it has no page. They have nothing else, and
   for an issue that was read from a file, nothing twice.
@@ -87,6 +94,10 @@ That reading loses no promise, and putting the results into words, are only test
 - The last line says that no plan is better exactly when nothing is unmet, or the full search says
   that it finished. One of the short searches can't cause that. That the full search really
   considers every plan is only tested.
+- In an accepted file, every group of competitors has two different advertisers, and each of its names
+  has an advertisement.
+- For an accepted file, a promise to face a kind of article that the issue has is listed as unmet
+  unless the advertisement is opposite an article of that kind.
 
 The compiler also checks that the search reads no clock, file or fresh random number.
 
@@ -103,5 +114,5 @@ The compiler also checks that the search reads no clock, file or fresh random nu
 - That closing up articles costs no promise, and that no plan with the advertisements in the same
   order has fewer pages inside articles. Beyond that, keeping them in one piece and shifting them
   little are best efforts.
-- Reading the file, matching up spellings of a name, the drawing, the wording of the lists, the
-  isolate marks around right-to-left names, and the exit codes.
+- Reading the file, matching up spellings of a name, which mistake is reported, the drawing, the
+  wording of the lists, the isolate marks around right-to-left names, and the exit codes.
