@@ -15,16 +15,28 @@ None.
 7. In an accepted file, every group of competitors has two advertisers to keep apart.
 8. A promise to face a kind of article that the issue has is only called honored opposite an article
    of that kind.
+9. No printed plan breaks an article's required condition, even when the tries run out.
+10. An article's preference is listed as unmet exactly when the plan doesn't meet it.
+11. When the last line says that no plan does better, none that keeps the requirements does.
 
 ## Other rules
 - Every advertisement takes one whole page.
-- An advertisement may interrupt an article. The search looks for a way around that, unless it would
-  cost a promise.
+- An advertisement may interrupt an article that isn't required to be unbroken. The search looks for a
+  way around that, unless it would cost a promise or a condition.
 - The running order is fixed. Articles shift forward and back, and never change places.
+- An article's required condition is kept even if that breaks a contract or leaves an advertisement out.
 - A contract is broken before an advertisement is left out. The search wants the fewest advertisements
-  left out, then the fewest contracted positions unmet, and then the fewest preferences unmet.
+  left out, then the fewest contracted positions unmet, then the fewest article preferences unmet, and
+  then the fewest advertisers' preferences unmet.
 - A position that's written twice counts as one promise. One that's in both of an advertisement's
   lists counts as a contract and as a preference.
+- A condition counts as one, however many pages miss it. A repeat within a list counts once, where it's
+  first written. A condition asks no more than it says, so an article may be interrupted to keep it in
+  color.
+- A file whose pencilled pages don't meet a required condition is refused, since the old plan moves no
+  article. A preferred condition that's impossible is just unmet.
+- The list of article preferences unmet goes by article, and then as written. It's only printed if some
+  article has a condition of either sort, and then the last line speaks of the requirements.
 - The rules bind the old module too, so both plans could go to the printer. It knows about color and
   competitors, and it ignores positions.
 - The folded sheets are nested and stapled, and not stacked and glued.
@@ -39,9 +51,10 @@ None.
   letter. A name with nothing but such marks is blank, and is refused.
 - A competitor with no advertisement in the issue is refused, since it's probably misspelled. So is an
   unknown field, and so are articles that overlap or don't fit as pencilled.
-- Only one mistake in a file is reported. Any other comes before a group with too few advertisers, and
-  the first such group before an unclear name to face. Those names go by advertisement, with contracts
-  before preferences.
+- Only one mistake in a file is reported. The last to be looked for are a group with too few
+  advertisers, then an unclear name to face, and then a requirement that's unmet as pencilled. Groups
+  go in order, names by advertisement with contracts before preferences, and requirements by article
+  and then as written.
 - An advertiser may face its own advertisement.
 - A promise of a page or an article that the issue lacks isn't an error. It's reported as unmet.
 - An advertisement that's left out has all of its positions reported as unmet.
@@ -50,8 +63,9 @@ None.
 - Articles may be on the inside covers and the back cover. A page that nothing needs is filler.
 - If the old plan is as good as any, the new plan is the same, and no article shifts.
 - Among equally good plans, the search leans toward fewer pages inside articles, and then smaller
-  shifts. No plan that has the advertisements in the same order has fewer pages inside articles, but
-  one with another order may. Filler is left inside an article if promises hold its pages apart.
+  shifts. No such plan that has the advertisements in the same order has fewer pages inside articles,
+  but one with another order may. Filler is left inside an article if promises or conditions hold its
+  pages apart.
 - The same file and the same number of tries always give the same plan. More tries take the search
   down other paths, so if it still doesn't finish, its plan may be worse than with fewer.
 - Names in any right-to-left script are printed between Unicode isolate marks in the drawings and
