@@ -17,11 +17,16 @@ pub table ColorSides | has_outer: Bool | has_inner: Bool {
 
 pub data Sheet { pages: SheetSize, color: ColorSides = :neither }
 
+// Something that the editor can ask for an article. All but the first two are about where it opens.
+pub type Condition = color | unbroken | full_spread | left_page | right_page | page(Page)
+
 pub data Article {
   title: Name,
   kind: Name? = none,  // such as "review"
   pages: Length,
   starts: Page? = none,  // where the editor pencilled it, if not right after the one before
+  required: List<Condition> = [],
+  preferred: List<Condition> = [],
 }
 
 // A position that the sales desk can promise.
@@ -89,6 +94,12 @@ pub fn Issue.read(source: [u8]) -> Issue {
   }
 
   claim if succeeds {
+    every article in result.articles {
+      has_no_repeats(article.required) and has_no_repeats(article.preferred)
+    }
+  }
+
+  claim if succeeds {
     every group in result.competitors { has_two_advertisers(group, result.ads) }
   }
 
@@ -99,6 +110,11 @@ pub fn Issue.read(source: [u8]) -> Issue {
   for edit ad in issue.ads {
     ad.contracted = without_repeats(ad.contracted)
     ad.preferred = without_repeats(ad.preferred)
+  }
+
+  for edit article in issue.articles {
+    article.required = without_repeats(article.required)
+    article.preferred = without_repeats(article.preferred)
   }
 
   if issue.sheets.is_empty() { fail Mistake.no_sheets }
@@ -184,13 +200,13 @@ pub spec fn has_no_repeats<T: Exact>(items: [T]) -> Bool {
   }
 }
 
-fn without_repeats(positions: [Position]) -> List<Position> {
+fn without_repeats<T: Equal + Copy>(items: [T]) -> List<T> {
   claim has_no_repeats(result)
-  claim every position in positions { result.has(position) }
-  claim every position in result { positions.has(position) }
+  claim every item in items { result.has(item) }
+  claim every item in result { items.has(item) }
 
-  var kept = List<Position>()
-  for position in positions { kept.push_unique(position) }
+  var kept = List<T>()
+  for item in items { kept.push_unique(item) }
   kept
 }
 

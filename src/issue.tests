@@ -98,6 +98,24 @@ test "a position that's written twice in a list is one promise, however it's spe
   expect issue.ads[0].preferred == [:facing("Review"), :back_cover]
 }
 
+test "a condition that's repeated in a list counts once, where it's first written" {
+  issue = eight_pages(`
+    "articles": [{"title": "A", "pages": 2,
+      "required": ["unbroken", {"page": 2}, "right_page", "unbroken", {"page": 2}],
+      "preferred": ["color", {"page": 9}, "unbroken", "full_spread", "color", "left_page"]}]
+    `)
+  expect issue.articles[0].required == [:unbroken, :page(2), :right_page]
+  expect issue.articles[0].preferred == [:color, :page(9), :unbroken, :full_spread, :left_page]
+}
+
+test "an unknown condition or a page below 1 is refused" {
+  list = each("required", "preferred")
+  fields = `"articles": [{"title": "A", "pages": 1, "LIST": [ITEM]}]`.replace("LIST", list)
+  unknown = each(`"colour"`, `"back_cover"`, `{"facing": "A"}`)
+  expect complaint(fields.replace("ITEM", unknown)).contains("articles[0].{list}[0]")
+  expect complaint(fields.replace("ITEM", `{"page": 0}`)).ends_with("pages are numbered from 1")
+}
+
 // The proofs begin with the issue as it was read, so they can't see a promise that's lost here.
 test "reading keeps every article, advertisement, promise and competitor" (seed: u32) {
   var written = samples.tangled(seed, [4, 16], 8, 10)
