@@ -65,6 +65,7 @@ pub type Mistake =
   | unknown_competitor(Text)
   | group_too_small(number: Int)
   | unclear_subject(Text)
+  | unmet_requirement(title: Text, wanted: Text, pencilled: Text)
 
 pub Mistake is Shown {
   fn text(self) -> LogLine {
@@ -78,6 +79,9 @@ pub Mistake is Shown {
       :group_too_small(number) =>
         "competitor group {number} needs at least two different advertisers"
       :unclear_subject(name) => "{quoted(name)} is one article's title and another's kind"
+      :unmet_requirement(title, wanted, pencilled) => system.unquoted_line(
+        "the article \"{title}\" is required {wanted}, but is pencilled on {pencilled}"
+      )
     }
   }
 }

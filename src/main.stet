@@ -4,7 +4,7 @@
 // by searching, and prints both plans.
 import cli
 import io
-import ./issue { Issue }
+import ./issue { Issue, Mistake }
 import ./old_module
 import ./report
 import ./search
@@ -22,7 +22,10 @@ fn main() -> u8 {
   source = io.read(options.issue.path()) catch e { return io.report(2, "flatplan: {e}") }
   issue = Issue.read(source) catch e { return io.report(2, "flatplan: {options.issue}: {e}") }
   old_plan = old_module.old_plan(issue) catch e {
-    return io.report(1, "flatplan: the old module failed: {e}")
+    return match e {
+      Mistake(mistake) => io.report(2, "flatplan: {options.issue}: {mistake}")
+      else => io.report(1, "flatplan: the old module failed: {e}")
+    }
   }
 
   outcome = search.improve(old_plan, options.tries) catch e {

@@ -198,6 +198,29 @@ test "a title may be the article's own kind, or a kind that nobody asks to face"
   expect_plans(source, 8, drawing)
 }
 
+test "a file is refused for the first requirement that's unmet as pencilled" with scenarios {
+  source = `
+    {"title": "Spring", "sheets": [{"pages": 4, "color": "both"}, {"pages": 4}],
+      "articles": [{"title": "Contents", "pages": 1, "required": ["color"]},
+        {"title": "Desert Light", "pages": 3, "starts": 6,
+          "required": ["unbroken", "color", "left_page"]}],
+      "ads": [{"advertiser": "Alon Books"}]}
+    `
+  expect_refusal(
+    source,
+    `the article "Desert Light" is required to be in color, but is pencilled on 6-8`,
+  )
+}
+
+test "any other mistake comes before an unmet requirement" with scenarios {
+  source = `
+    {"title": "Spring", "sheets": [{"pages": 8}],
+      "articles": [{"title": "Contents", "pages": 1, "required": [{"page": 3}]}],
+      "ads": [{"advertiser": "Bank Tavor"}], "competitors": [["Bank Tavor"]]}
+    `
+  expect_refusal(source, "competitor group 1 needs at least two different advertisers")
+}
+
 test "a missing or mistaken file is refused" with scenarios {
   with_issue(`{"title": "Winter", "sheets": [{"pages": 6}]}`, () => {
     expect run_command("x")
@@ -224,6 +247,12 @@ test "a complaint shows a name as it was typed, even with a quote in it" with sc
       `"articles": [{"title": "NAME", "pages": 1}, {"title": "A", "kind": "NAME\u05b0", "pages": 1}], `
         + `"ads": [{"advertiser": "A", "preferred": [{"facing": "NAME\u05b8"}]}]`,
       "\"NAME\" is one article's title and another's kind",
+    ),
+    (
+      `"articles": [{"title": "NAME", "pages": 1, "required": [{"page": 5}]}, `
+        + `{"title": "A", "pages": 1, "required": ["color"]}]`,
+      "the article \"NAME\" is required to open on page 5 (there's no such page), "
+        + "but is pencilled on 2",
     ),
   )
 

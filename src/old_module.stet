@@ -1,5 +1,6 @@
 // Calls the old Python module, legacy/pageplan.py. old_module.py answers the port.
 import glue
+import ./conditions
 import ./issue { Issue }
 import ./names { Name }
 import ./plan { Content, Plan }
@@ -28,7 +29,8 @@ pub NoSuchColorPage is Shown {
   }
 }
 
-// Returns the old module's plan, which carries its color map.
+// Returns the old module's plan, which carries its color map. A requirement can only be judged once
+// that map is known, so this may also fail with a mistake in the file.
 pub fn old_plan(issue: Issue) -> Plan {
   claim if succeeds { result.issue == issue }
 
@@ -56,6 +58,8 @@ pub fn old_plan(issue: Issue) -> Plan {
     if not (1 <= page <= page_count) { fail NoSuchColorPage { page } }
     is_color[page - 1] = true
   }
+
+  conditions.check_pencilled(issue, is_color)
 
   starts = issue.pencilled_starts()
   articles = List.filled_by(starts.size, at => PencilledArticle {

@@ -5,6 +5,7 @@ import ./names { isolated }
 import ./plan { Plan }
 import ./promises { Promise }
 import ./search { Outcome }
+import ./spreads { page_name, ranges }
 
 pub fn comparison(old_plan: Plan, outcome: Outcome) -> Text {
   verdict = if outcome.is_finished {
@@ -85,20 +86,6 @@ fn shifted_articles(old_plan: Plan, new_plan: Plan) -> List<Size> {
   found
 }
 
-// Writes rising page numbers as in "2, 4-6".
-fn ranges(pages: [Int]) -> Text {
-  var runs = List<(Int, Int)>()
-  for page in pages {
-    if edit runs.last() is some(run) and run.1 + 1 == page {
-      run.1 = page
-    } else {
-      runs.push((page, page))
-    }
-  }
-
-  runs.map(((first, last)) => if first == last { "{first}" } else { "{first}-{last}" }).join(", ")
-}
-
 fn titled_list(title: Str, items: [Text]) -> Text {
   if items.is_empty() { return "{title}: none\n" }
   "{title}: {items.size}\n" + items.map(item => "  {item}\n").join("")
@@ -124,8 +111,7 @@ fn wording(issue: Issue, position: Position) -> Text {
     :front_half => "the front half"
     :left_page => "a left page"
     :right_page => "a right page"
-    :page(number) if number > issue.page_count() => "page {number} (there's no such page)"
-    :page(number) => "page {number}"
+    :page(number) => page_name(number, issue.page_count())
     :facing(subject) if issue.articles.any(article => article.is_called(subject)) =>
       "to face \"{isolated(subject)}\""
     :facing(subject) => "to face \"{isolated(subject)}\" (there's no such article)"

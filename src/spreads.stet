@@ -26,6 +26,24 @@ pub fn page_facing(page: Int, page_count: Int) -> Int? {
   }
 }
 
+pub fn page_name(page: Int, page_count: Int) -> Text {
+  if page > page_count { "page {page} (there's no such page)" } else { "page {page}" }
+}
+
+// Writes rising page numbers as in "2, 4-6".
+pub fn ranges(pages: [Int]) -> Text {
+  var runs = List<(Int, Int)>()
+  for page in pages {
+    if edit runs.last() is some(run) and run.1 + 1 == page {
+      run.1 = page
+    } else {
+      runs.push((page, page))
+    }
+  }
+
+  runs.map(((first, last)) => if first == last { "{first}" } else { "{first}-{last}" }).join(", ")
+}
+
 expect is_right_page(2) and not is_right_page(3)
 expect page_facing(2, 8) == 3 and page_facing(7, 8) == 6
 expect page_facing(1, 8) is none and page_facing(8, 8) is none
