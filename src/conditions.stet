@@ -1,6 +1,6 @@
 // Judges where an article is by what the editor asked for it.
-import ./issue { Condition, Issue, Mistake }
-import ./plan { ArticlePage, Content }
+import ./issue { Condition, Issue, Mistake, has_no_repeats }
+import ./plan { ArticlePage, Content, Plan }
 import ./spreads { is_right_page, page_name, ranges, spread_of }
 
 // Page n is at index n - 1 of both lists.
@@ -73,6 +73,53 @@ fn opens_on(pages: [Content], article: Size, is_wanted: fn(Int) -> Bool) -> Bool
 
 fn is_of(content: Content, article: Size) -> Bool {
   content is :article(it) and it.article == article
+}
+
+// `article` is an index into the issue's articles.
+pub data Preference { article: Size, condition: Condition }
+
+// Counts the preferences that the first `article_count` articles lose.
+pub spec fn count_unmet(plan: Plan, article_count: Int) -> Int {
+  require 0 <= article_count <= plan.issue.articles.size
+
+  range_list(0, article_count).sum(article => count_missed(plan, article))
+}
+
+spec fn count_missed(plan: Plan, article: Int) -> Int {
+  require 0 <= article < plan.issue.articles.size
+
+  preferred = plan.issue.articles[article].preferred
+  preferred.count(condition => not meets(plan.is_color, plan.pages, article, condition))
+}
+
+pub fn unmet_preferences(plan: Plan) -> List<Preference> {
+  // Each preference is either met or listed, and never both.
+  claim every article, asked in plan.issue.articles {
+    every condition in asked.preferred {
+      result.has(Preference { article, condition })
+        != meets(plan.is_color, plan.pages, article, condition)
+    }
+  }
+
+  // Nothing else is listed, and nothing twice if it wasn't asked twice. `Issue.read` sees to that.
+  claim every it in result {
+    plan.issue.articles.get(it.article) is some(asked) and asked.preferred.has(it.condition)
+  }
+
+  claim if every asked in plan.issue.articles { has_no_repeats(asked.preferred) } {
+    has_no_repeats(result)
+  }
+
+  claim result.size == count_unmet(plan, plan.issue.articles.size)
+
+  var found = List<Preference>()
+  for article, asked in plan.issue.articles {
+    found += asked.preferred
+      .map(condition => Preference { article, condition })
+      .filter(it => not is_met(plan.is_color, plan.pages, article, it.condition))
+  }
+
+  found
 }
 
 // The old plan moves no article, so the pencilled pages have to meet every requirement.

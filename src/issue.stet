@@ -216,6 +216,10 @@ fn without_repeats<T: Equal + Copy>(items: [T]) -> List<T> {
 
 pub fn Issue.page_count(self) -> Int { @sheets.sum(sheet => sheet.pages) }
 
+pub fn Issue.has_conditions(self) -> Bool {
+  @articles.any(article => not (article.required.is_empty() and article.preferred.is_empty()))
+}
+
 // Returns the page where the editor has each article starting, or fails if they don't fit.
 pub fn Issue.pencilled_starts(self) -> List<Int> {
   last_page = @page_count()

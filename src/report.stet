@@ -1,4 +1,5 @@
 // Puts the two plans into words for the production desk.
+import ./conditions { Preference }
 import ./drawing
 import ./issue { Issue, Position }
 import ./names { isolated }
@@ -34,9 +35,17 @@ fn header(plan: Plan) -> Text {
 // Draws the plan, and lists all that it leaves unmet.
 fn section(heading: Str, plan: Plan) -> Text {
   unmet = promises.unmet(plan)
+  article_preferences: Text = if plan.issue.has_conditions() {
+    lines = conditions.unmet_preferences(plan).map(it => preference_line(plan, it))
+    titled_list("Article preferences unmet", lines)
+  } else {
+    ""
+  }
+
   "\n{heading}\n\n{drawing.spreads(plan)}\n"
     + titled_list("Advertisements left out", unmet.left_out.map(ad => ad_name(plan.issue, ad)))
     + titled_list("Contracted positions unmet", unmet.contracted.map(it => unmet_line(plan, it)))
+    + article_preferences
     + titled_list("Preferences unmet", unmet.preferred.map(it => unmet_line(plan, it)))
 }
 
@@ -100,6 +109,12 @@ fn unmet_line(plan: Plan, promise: Promise) -> Text {
   }
 
   "{ad_name(plan.issue, promise.ad)} wanted {wording(plan.issue, promise.position)}, but {outcome}"
+}
+
+fn preference_line(plan: Plan, preference: Preference) -> Text {
+  title = isolated(plan.issue.articles[preference.article].title)
+  wanted = conditions.wording(plan.issue, preference.condition)
+  "{title} wanted {wanted}, but is on {ranges(plan.pages_of_article(preference.article))}"
 }
 
 fn wording(issue: Issue, position: Position) -> Text {

@@ -53,6 +53,36 @@ test "each thing that's unmet has a line" {
     ]
 }
 
+fn article_lists(articles: [Article]) -> List<Text> {
+  plan = old_plan(Issue { title: "T", sheets: [Sheet { pages: 8 }], articles })
+  section("PLAN", plan).split_text("\n\n").list()[2].lines().map(line => copy line)
+}
+
+test "unmet article preferences come after the contracts, by article and then as written" {
+  expect article_lists([
+    Article { title: "Contents", pages: 1, preferred: [:full_spread, :page(9), :unbroken, :color] },
+    Article { title: "שירים", pages: 2, starts: 5, preferred: [:left_page, :right_page] },
+  ])
+    == [
+      "Advertisements left out: none",
+      "Contracted positions unmet: none",
+      "Article preferences unmet: 4",
+      "  Contents wanted to open on a full spread, but is on 2",
+      "  Contents wanted to open on page 9 (there's no such page), but is on 2",
+      "  Contents wanted to be in color, but is on 2",
+      "  \u{2068}שירים\u{2069} wanted to open on a right page, but is on 5-6",
+      "Preferences unmet: none",
+    ]
+}
+
+test "article preferences have a list if any article has a condition of either sort" {
+  plain = Article { title: "A", pages: 1 }
+  asking =
+    each(Article { ..plain, required: [:unbroken] }, Article { ..plain, preferred: [:unbroken] })
+  expect article_lists([plain, asking]).has("Article preferences unmet: none")
+  expect article_lists([plain, plain]).size == 3
+}
+
 test "each position has its own words" {
   issue = plan_of([]).issue
   positions: List<Position> = [
