@@ -1,5 +1,6 @@
 // What goes on each page. Neither the old module nor the search is trusted: each one proposes
 // pages, and only `Plan.checked` can make them into a Plan.
+import ./conditions { is_met, meets }
 import ./issue { Issue }
 import ./spreads { page_facing, spread_of }
 
@@ -19,6 +20,7 @@ pub type Plan {
   claim is_in_reading_order(@pages)
   claim has_color_where_needed(@issue, @is_color, @pages)
   claim keeps_competitors_apart(@issue, @pages)
+  claim keeps_requirements(@issue, @is_color, @pages)
 
 // The cover comes first, every page of every article is there once, no advertisement is there
 // twice, and there's nothing else but filler.
@@ -79,11 +81,18 @@ spec fn keeps_competitors_apart(issue: Issue, pages: [Content]) -> Bool {
   }
 }
 
+spec fn keeps_requirements(issue: Issue, is_color: [Bool], pages: [Content]) -> Bool {
+  every article, asked in issue.articles {
+    every condition in asked.required { meets(is_color, pages, article, condition) }
+  }
+}
+
 pub table BrokenRule | message: LogLine {
   unaccounted        | "a page is missing, repeated or unknown"
   out_of_order       | "the articles' pages are out of order"
   no_color           | "a color advertisement is on a black-and-white page"
   competitors        | "two competitors share a spread"
+  requirement        | "an article's required condition is unmet"
 }
 
 pub BrokenRule is Shown {
@@ -102,12 +111,14 @@ pub fn Plan.checked(issue: Issue, is_color: [Bool], pages: [Content]) -> Plan {
       and is_accounted_for(issue, pages)
       and is_in_reading_order(pages)
       and has_color_where_needed(issue, is_color, pages)
-      and keeps_competitors_apart(issue, pages))
+      and keeps_competitors_apart(issue, pages)
+      and keeps_requirements(issue, is_color, pages))
 
   if pages.size != issue.page_count() or is_color.size != pages.size { fail BrokenRule.unaccounted }
   check_accounted_for(issue, pages)
   check_reading_order(pages)
   check_ads(issue, is_color, pages)
+  check_requirements(issue, is_color, pages)
   Plan { issue, is_color, pages }
 }
 
@@ -167,6 +178,16 @@ fn check_ads(issue: Issue, is_color: [Bool], pages: [Content]) {
     across = page_facing(at + 1, pages.size) else continue
     if pages[across - 1] is :ad(other) and issue.are_competitors(ad, other) {
       fail BrokenRule.competitors
+    }
+  }
+}
+
+fn check_requirements(issue: Issue, is_color: [Bool], pages: [Content]) {
+  claim succeeds == keeps_requirements(issue, is_color, pages)
+
+  for article, asked in issue.articles {
+    for condition in asked.required {
+      if not is_met(is_color, pages, article, condition) { fail BrokenRule.requirement }
     }
   }
 }

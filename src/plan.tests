@@ -1,4 +1,4 @@
-import ./issue { Ad, Article, Sheet }
+import ./issue { Ad, Article, Condition, Sheet }
 
 const is_color: List<Bool> = [true, false, false, true, true, false, false, true]
 
@@ -79,4 +79,17 @@ test "being in two groups doesn't make the rest of those groups competitors" {
     :ad(each(0, 2)),
     :filler,
   ]) fails BrokenRule.competitors
+}
+
+test "a plan may miss an article's preference, but not its requirement" {
+  condition: Condition = each(:color, :unbroken, :full_spread, :right_page, :page(4))
+  article = Article { title: "Long", pages: 2, preferred: [condition] }
+  var issue = Issue { title: "T", sheets: [Sheet { pages: 8, color: :outer }], articles: [article] }
+  met: List<Content> = [:cover, :filler, :filler, long_1, long_2, :filler, :filler, :filler]
+  missed: List<Content> = [:cover, :filler, long_1, :filler, long_2, :filler, :filler, :filler]
+  _ = Plan.checked(issue, is_color, missed)
+
+  issue.articles[0].required = [condition]
+  _ = Plan.checked(issue, is_color, met)
+  expect Plan.checked(issue, is_color, missed) fails BrokenRule.requirement
 }
