@@ -1,8 +1,10 @@
 // The placements that are still open to each advertisement, and what each would cost in promises.
-import ./issue { Ad, Issue }
+part narrowing
+
+import ./issue { Ad, Condition, Issue }
 import ./plan { ArticlePage, Plan }
 import ./promises { Score, Spot }
-import ./spreads { page_facing }
+import ./spreads { is_right_page, page_facing }
 
 // Turns a Score into one number that sorts the same way. An unmet preference costs 1.
 pub data Prices { contracted: Int, left_out: Int }
@@ -77,26 +79,39 @@ pub data Anchor { index: Size, page: Int }
 // A page for an advertisement. If the price counts on facing an article, `faces` holds it there.
 pub data Placement { page: Int, faces: Anchor?, price: Int }
 
-// The pages that one page of the run can still be shifted to.
-pub data Window { first: Int, last: Int }
+// The pages that one page of the run can still be shifted to. Page n is at index n - 1 of `suits`.
+pub data Window { first: Int, last: Int, suits: List<Bool> }
 
-pub fn Window.has(self, page: Int) -> Bool { @first <= page <= @last }
+pub fn Window.has(self, page: Int) -> Bool { @first <= page <= @last and @suits[page - 1] }
 
 pub type Choices {
   pub readonly open: List<List<Placement>>,  // for each advertisement
-  pub readonly is_placed: List<Bool>,        // One that isn't placed yet may also be left out.
-  pub readonly windows: List<Window>,        // for each page of the run
+  pub readonly is_placed: List<Bool>,  // One that isn't placed yet may also be left out.
+  pub readonly windows: List<Window>,  // for each page of the run
+  is_tied: List<Bool>,  // whether each page of the run has to come right after the one before
 }
 
 pub fn Choices.new(problem: Problem) -> Choices {
   spare_pages = problem.page_count() - 1 - problem.run.size
-  windows =
-    List.filled_by(problem.run.size, at => Window { first: at + 2, last: at + 2 + spare_pages })
-  Choices {
+  suits = List.filled(problem.page_count(), true)
+  windows = List.filled_by(problem.run.size, at => Window {
+    first: at + 2,
+    last: at + 2 + spare_pages,
+    suits,
+  })
+
+  var choices = Choices {
     open: List.filled_by(problem.issue.ads.size, ad => placements(problem, windows, ad)),
     is_placed: List.filled(problem.issue.ads.size, false),
     windows,
+    is_tied: List.filled(problem.run.size, false),
   }
+
+  for article, asked in problem.issue.articles {
+    for condition in asked.required { choices.insist(problem, article, condition) }
+  }
+
+  choices
 }
 
 fn placements(problem: Problem, windows: [Window], ad: Size) -> List<Placement> {
@@ -122,11 +137,13 @@ fn placements(problem: Problem, windows: [Window], ad: Size) -> List<Placement> 
 // Keeps some advertisements off a page.
 pub data Ban { page: Int, ads: List<Size> }
 
-// Something that the search can decide for an advertisement, or against it.
+// Something that the search can decide for an advertisement or an article, or against it.
 pub type Decision =
   | place(ad: Size, placement: Placement)
   | face(ad: Size, index: Size)         // Only it may count on facing this page of the run.
   | separate(ban: Ban, otherwise: Ban)  // Every plan keeps at least one of these bans.
+  | at_latest(Anchor)                   // This page of the run is on that page or an earlier one.
+  | at_earliest(Anchor)
 
 // Parts two competitors who are on the two pages of a spread, along with the rest of their trade.
 // Parting only those two would let each of the others take the same page in turn.
@@ -155,6 +172,8 @@ pub fn Choices.decide(edit self, problem: Problem, decision: Decision) {
       if other != ad { open.retain(it => it.faces?.index != index) }
     }
     :separate(ban, _) => @impose(ban)
+    :at_latest(limit) => @windows[limit.index].retain(page => page <= limit.page)
+    :at_earliest(limit) => @windows[limit.index].retain(page => page >= limit.page)
   }
 }
 
@@ -163,6 +182,8 @@ pub fn Choices.rule_out(edit self, decision: Decision) {
     :place(ad, placement) => @open[ad].retain(it => it != placement)
     :face(ad, index) => @open[ad].retain(it => it.faces?.index != index)
     :separate(_, otherwise) => @impose(otherwise)
+    :at_latest(limit) => @windows[limit.index].retain(page => page > limit.page)
+    :at_earliest(limit) => @windows[limit.index].retain(page => page < limit.page)
   }
 }
 

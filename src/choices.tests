@@ -49,6 +49,25 @@ test "holding the review in place narrows where the other articles can go" {
   expect choices.windows.map(it => (it.first, it.last)) == [(2, 3), (3, 4), (5, 5), (6, 8)]
 }
 
+test "requirements close pages to the other articles and to advertisements" {
+  problem = Problem(old_plan(Issue {
+    title: "T",
+    sheets: [Sheet { pages: 8, color: :outer }],
+    articles: [
+      Article { title: "A", pages: 2, starts: 4, required: [:color, :unbroken] },
+      Article { title: "B", pages: 1, required: [:right_page] },
+    ],
+    ads: [Ad { advertiser: "M", preferred: [:facing("A"), :facing("B")] }],
+  }))
+
+  var choices = Choices(problem)
+  choices.narrow(problem)
+  pages = List.filled_by(8, at => at + 1)
+  expect choices.windows.map(window => pages.filter(page => window.has(page))) == [[4], [5], [6, 8]]
+  expect choices.open[0].filter(it => it.faces is none).map(it => it.page) == [2, 3, 6, 7, 8]
+  expect choices.open[0].filter_map(it => it.faces) == [Anchor { index: 2, page: 6 }]
+}
+
 test "only one advertisement can face a page" {
   problem = problem_of(List.filled(2, Ad { advertiser: "M", preferred: [:facing("review")] }))
   var choices = Choices(problem)

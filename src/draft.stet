@@ -1,8 +1,8 @@
 // A hopeful layout, which gives everything the cheapest page that's open to it.
 //
-// It overlooks two things: competitors may meet in it, and an advertisement may count on facing an
-// article that isn't across from it. So no real plan with the same choices is cheaper than a draft,
-// and a draft that has neither fault is the best of them.
+// It overlooks three things: competitors may meet in it, an advertisement may count on facing an
+// article that isn't across from it, and an article may miss a condition. So no real plan with the
+// same choices is cheaper than a draft, and a draft that has no such fault is the best of them.
 import ./choices { Choices, Placement, Problem }
 import ./matching { Costs, Matching }
 import ./plan { Content }
@@ -39,6 +39,7 @@ pub fn Draft.cheapest(problem: Problem, choices: Choices, edit matching: Matchin
 
   for index, window in choices.windows {
     for page in window.first..=window.last {
+      if not window.has(page) { continue }
       costs[ad_count + index][page - 2] = (page - problem.pencilled[index]).abs()
     }
   }
@@ -61,7 +62,7 @@ pub fn Draft.cheapest(problem: Problem, choices: Choices, edit matching: Matchin
       draft.placements[row] = on_page.min_by(it => (it.price, shift(problem, it)))
     } else if row < ad_count + problem.run.size {
       // The matching may cross two pages of the run. Each window starts and ends later than the one
-      // before it, so they still fit when they're put in order.
+      // before it, so they're still within those ends when they're put in order.
       draft.pages.push(:article(problem.run[next_in_run]))
       next_in_run += 1
     } else {

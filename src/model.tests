@@ -2,14 +2,18 @@
 //
 // It's written from the rules in README.md and NOTES.md, and calls none of the program's code. It
 // covers every plan, a spread at a time. Two beginnings that have used the same advertisements and
-// as many of the articles' pages can go on in the same ways, so it keeps only the better one.
-import ./issue { Article, Issue, Position }
+// as many of the articles' pages, and have begun any unfinished article alike, can go on in the
+// same ways, so it keeps only the better one.
+import ./issue { Article, Condition, Issue, Position }
 import ./promises { Score }
 
 type Filling = ad(Size) | article(Size) | filler
 
+// The pages that an article has had so far.
+data Begun { first: Int, count: Int = 0, is_all_color: Bool = true, has_full_spread: Bool = false }
+
 // What the pages so far have used. `ads` has a bit for each advertisement.
-data Used { ads: Int, article_pages: Size }
+data Used { ads: Int, article_pages: Size, begun: Begun? = none }
 
 data Model {
   issue: Issue,
@@ -65,9 +69,7 @@ fn Model.fillings(self, used: Used, page: Int) -> List<(Filling, Used)> {
   if page > @is_color.size { return [(:filler, used)] }  // The back cover faces nothing.
 
   var found = List<(Filling, Used)>()
-  if @run.get(used.article_pages) is some(article) {
-    found.push((:article(article), Used { ..used, article_pages: used.article_pages + 1 }))
-  }
+  if @next_article_page(used, page) is some(next) { found.push(next) }
 
   if @run.size - used.article_pages > @is_color.size - page { return found }
   found.push((:filler, used))
@@ -78,6 +80,34 @@ fn Model.fillings(self, used: Used, page: Int) -> List<(Filling, Used)> {
   }
 
   found
+}
+
+// An article is judged on its last page, which it can't have unless its requirements are met.
+fn Model.next_article_page(self, used: Used, page: Int) -> (Filling, Used)? {
+  index = try @run.get(used.article_pages)
+  article = @issue.articles[index]
+  after = Used { ads: used.ads, article_pages: used.article_pages + 1 }
+  if article.required.is_empty() { return (:article(index), after) }
+
+  var begun = used.begun else Begun { first: page }
+  begun.count += 1
+  if not @is_color[page - 1] { begun.is_all_color = false }
+  if begun.count == 2 { begun.has_full_spread = begun.first / 2 == page / 2 }
+  if begun.count < article.pages { return (:article(index), Used { ..after, begun }) }
+
+  if not article.required.all(it => begun.meets(it, page)) { return none }
+  (:article(index), after)
+}
+
+fn Begun.meets(self, condition: Condition, last: Int) -> Bool {
+  match condition {
+    :color => @is_all_color
+    :unbroken => last - @first + 1 == @count
+    :full_spread => @has_full_spread
+    :left_page => @first % 2 == 1
+    :right_page => @first % 2 == 0
+    :page(number) => @first == number
+  }
 }
 
 fn Model.loss(self, filling: Filling, page: Int, across: Filling) -> Score {

@@ -1,7 +1,7 @@
 // Makes up issues and names for the tests.
 import random { Rng }
 import unicode
-import ./issue { Ad, Article, ColorSides, Issue, Position, Sheet }
+import ./issue { Ad, Article, ColorSides, Condition, Issue, Position, Sheet }
 import ./names { Name }
 import ./old_module { old_plan }
 
@@ -146,6 +146,33 @@ pub fn solvable(seed: Int, sheet_sizes: [Int], ad_count: Int) -> Issue {
 pub fn crowded(seed: Int) -> Issue {
   var issue = oversold(seed, [16, 16, 32], 21, 20)
   for edit ad in issue.ads { ad.preferred.push(:facing("review")) }
+  issue
+}
+
+// Gives conditions to about this share of the articles. The requirements are met as pencilled, and
+// the preferences are made with no thought for whether they could be kept.
+pub fn with_conditions(seed: Int, take issue: Issue, share: F64) -> Issue {
+  is_color = old_plan(issue).is_color
+  var rng = random.new(seed + 2)
+  for index, start in issue.pencilled_starts() {
+    if not rng.chance(share) { continue }
+    edit article = issue.articles[index]
+    var met: List<Condition> = [:unbroken, if start % 2 == 0 { :right_page } else { :left_page }]
+    if start % 2 == 0 and article.pages > 1 { met.push(:full_spread) }
+    if is_color[start - 1..start - 1 + article.pages].all(it => it) { met.push(:color) }
+    if rng.chance(0.3) { met.push(:page(start)) }
+
+    near = Condition.page(max(start + rng.between(-4, 4), 1))
+    wishes: List<Condition> = [:color, :unbroken, :full_spread, :left_page, :right_page, near]
+    for _ in 0..rng.between(1, 3) {
+      if rng.chance(0.4) {
+        article.required.push_unique(one_of(edit rng, met))
+      } else {
+        article.preferred.push_unique(one_of(edit rng, wishes))
+      }
+    }
+  }
+
   issue
 }
 

@@ -1,14 +1,15 @@
 // Finds a plan that keeps more promises than the old module's, by backtracking.
 //
-// Each try makes a Draft from the choices that are still open. If an advertisement's place in the
-// draft won't do, the search takes a decision about it and redrafts the rest around that. When that
-// leads to nothing better than the best plan so far, it comes back, rules the decision out, and
-// goes on.
+// Each try makes a Draft from the choices that are still open. If the place of an advertisement or
+// an article in the draft won't do, the search takes a decision about it and redrafts the rest
+// around that. When that leads to nothing better than the best plan so far, it comes back, rules
+// the decision out, and goes on.
 part tidy
 
 import random
-import ./choices { Anchor, Ban, Choices, Decision, Placement, Problem, separation }
+import ./choices { Anchor, Ban, Choices, Decision, Placement, Problem, separation, ties }
 import ./draft { Draft }
+import ./issue { Condition }
 import ./matching { Matching }
 import ./plan { Plan }
 import ./promises { all_met, is_no_worse, loses_nothing, score }
@@ -106,6 +107,7 @@ fn Search.explore(edit self, take choices: Choices, max_tries: Size) -> Bool {
 fn Search.backtrack(edit self, take choices: Choices, take matching: Matching) -> Bool {
   while @tries_left > 0 {
     @tries_left -= 1
+    if @problem.issue.has_conditions() { choices.narrow(@problem) }
     hoped = Draft.cheapest(@problem, choices, edit matching) else return true
     if hoped.price >= @best.price { return true }
 
@@ -125,9 +127,47 @@ fn Search.backtrack(edit self, take choices: Choices, take matching: Matching) -
   false
 }
 
-// Picks an advertisement whose place in the draft won't do. Returns none if the draft is a real
-// plan.
+// Returns none if the draft is a real plan.
 fn next_decision(
+  problem: Problem,
+  choices: Choices,
+  hoped: Draft,
+  edit rng: random.Rng,
+) -> Decision? {
+  ad_decision(problem, choices, hoped, edit rng) else article_decision(problem, hoped)
+}
+
+fn article_decision(problem: Problem, hoped: Draft) -> Decision? {
+  pages = run_pages(hoped)
+  for index, shown in problem.run {
+    for condition in problem.issue.articles[shown.article].required {
+      if misses(problem, pages, index, condition) {
+        return split(problem, Anchor { index, page: pages[index] })
+      }
+    }
+  }
+
+  none
+}
+
+// True if this page of the run is in the wrong place, or is parted from a next one that's tied to
+// it.
+fn misses(problem: Problem, pages: [Int], index: Size, condition: Condition) -> Bool {
+  if not problem.suits(condition, problem.run[index], pages[index]) { return true }
+  problem.run.get(index + 1) is some(next)
+    and ties(condition, next)
+    and pages[index + 1] > pages[index] + 1
+}
+
+// Cuts a window in two where a draft has gone wrong, and takes the side that was pencilled. Both
+// sides have a page, since either end of a narrowed window keeps the conditions.
+fn split(problem: Problem, wrong: Anchor) -> Decision {
+  if problem.pencilled[wrong.index] <= wrong.page { return :at_latest(wrong) }
+  :at_earliest(Anchor { ..wrong, page: wrong.page + 1 })
+}
+
+// Picks an advertisement whose place in the draft won't do.
+fn ad_decision(
   problem: Problem,
   choices: Choices,
   hoped: Draft,

@@ -140,6 +140,27 @@ test "no plan of up to 36 pages beats a finished search" (
   _ = finishes_with_the_best(samples.tangled(seed, [4, inner.pages], spare, ad_count))
 }
 
+test "no plan of eight pages that keeps the requirements is better" (
+  seed: u32,
+  spare: Few,
+  ad_count: Few,
+) {
+  set_time_limit(120s)
+  expect_best_possible(
+    samples.with_conditions(seed, samples.tangled(seed, [4, 4], spare, ad_count), 0.8)
+  )
+}
+
+test "no plan of up to 36 pages that keeps the requirements beats a finished search" {
+  set_time_limit(120s)
+  issues = List.filled_by(300, seed => {
+    issue = samples.tangled(seed, [4, 8 << (seed % 3)], 3 + seed % 5, seed % 7)
+    samples.with_conditions(seed, issue, 0.7)
+  })
+
+  expect issues.count(finishes_with_the_best) >= 290
+}
+
 // Some of these need far more tries. Counting the rest shows that they aren't all let off that way.
 test "no plan beats a finished search when there's hardly room between competitors" {
   set_time_limit(120s)

@@ -2,7 +2,7 @@
 //
 // The advertisements keep their order, as the articles do. So all that matters about the spreads so
 // far is how many of each they hold, and only the cheapest way to each pair of counts is kept.
-import ./choices { Problem }
+import ./choices { Problem, ties }
 import ./draft { Draft }
 import ./plan { Content }
 import ./promises { Spot }
@@ -77,7 +77,12 @@ fn Slider.next_pages(self, laid: Laid, page: Int) -> List<(Content, Laid)> {
 
   var found = List<(Content, Laid)>()
   if @problem.run.get(laid.run) is some(shown) {
-    found.push((:article(shown), Laid { ..laid, run: laid.run + 1 }))
+    required = @problem.issue.articles[shown.article].required
+    if required.all(it => @problem.suits(it, shown, page)) {
+      found.push((:article(shown), Laid { ..laid, run: laid.run + 1 }))
+    }
+
+    if required.any(it => ties(it, shown)) { return found }
   }
 
   if @ads.get(laid.ads) is some(ad) and @problem.has_color_for(ad, page) {

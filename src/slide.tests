@@ -4,7 +4,8 @@ import ./promises { score }
 import ./samples
 
 test "a slid layout is sound, is priced by what it loses, and loses no more" (seed: u32) {
-  before = old_plan(samples.tangled(seed, [4, 16], 6, 7))
+  issue = samples.tangled(seed, [4, 16], 6, 7)
+  before = old_plan(samples.with_conditions(seed, issue, each(0.0, 0.7)))
   problem = Problem(before)
   price = problem.prices.of(score(before))
   slid = tidiest_layout(problem, Draft { pages: before.pages, placements: [], price })

@@ -1,0 +1,91 @@
+// Closes the choices that can't go with the articles' conditions.
+//
+// The search takes a condition a page at a time. It's met if each of the article's pages is on a
+// page that suits it, and each one that it ties comes right after the one before.
+part of choices
+
+pub fn Problem.suits(self, condition: Condition, shown: ArticlePage, page: Int) -> Bool {
+  match condition {
+    :color => @is_color[page - 1]
+    :unbroken => true
+    :full_spread =>
+      shown.part > 0 or (is_right_page(page) and @issue.articles[shown.article].pages > 1)
+    :left_page => shown.part > 0 or not is_right_page(page)
+    :right_page => shown.part > 0 or is_right_page(page)
+    :page(number) => shown.part > 0 or page == number
+  }
+}
+
+pub fn ties(condition: Condition, shown: ArticlePage) -> Bool {
+  match condition {
+    :unbroken => shown.part > 0
+    :full_spread => shown.part == 1
+    :color | :left_page | :right_page | :page(_) => false
+  }
+}
+
+fn Choices.insist(edit self, problem: Problem, article: Size, condition: Condition) {
+  for index, shown in problem.run {
+    if shown.article != article { continue }
+    @windows[index].retain(page => problem.suits(condition, shown, page))
+    if ties(condition, shown) { @is_tied[index] = true }
+  }
+}
+
+fn Window.retain(edit self, is_kept: fn(Int) -> Bool) {
+  for page in @first..=@last {
+    if not is_kept(page) { @suits[page - 1] = false }
+  }
+
+  while @first <= @last and not @suits[@first - 1] { @first += 1 }
+  while @first <= @last and not @suits[@last - 1] { @last -= 1 }
+}
+
+// Leaves only the pages and placements that some layout of the whole run allows. If there's no such
+// layout, a window ends up empty.
+pub fn Choices.narrow(edit self, problem: Problem) {
+  var is_free = List.filled(problem.page_count(), true)
+  for ad, open in @open {
+    if @is_placed[ad] and open.first() is some(placement) { is_free[placement.page - 1] = false }
+  }
+
+  for edit window in @windows { window.retain(page => is_free[page - 1]) }
+  for index in 1..@windows.size {
+    follow(edit @windows[index], @windows[index - 1], @is_tied[index])
+  }
+
+  for index in reverse 1..@windows.size {
+    precede(edit @windows[index - 1], @windows[index], @is_tied[index])
+  }
+
+  has_room = List.filled_by(problem.page_count(), at => @has_room_on(at + 1))
+  for ad in 0..@open.size {
+    @open[ad] = @open[ad].filter(it => {
+      faced = it.faces else return has_room[it.page - 1]
+      next = if it.page < faced.page { faced.index } else { faced.index + 1 }
+      @windows[faced.index].has(faced.page) and @has_room_before(next, it.page)
+    })
+  }
+}
+
+fn follow(edit window: Window, previous: Window, is_tied: Bool) {
+  window.retain(page => if is_tied { previous.has(page - 1) } else { page > previous.first })
+}
+
+fn precede(edit window: Window, next: Window, is_tied: Bool) {
+  window.retain(page => if is_tied { next.has(page + 1) } else { page < next.last })
+}
+
+fn Choices.has_room_on(self, page: Int) -> Bool {
+  for next in 0..=@windows.size {
+    if @has_room_before(next, page) { return true }
+  }
+
+  false
+}
+
+// True if the run can stop short of `page`, and go on after it from index `next`.
+fn Choices.has_room_before(self, next: Size, page: Int) -> Bool {
+  if next > 0 and @windows[next - 1].first >= page { return false }
+  next == @windows.size or (@windows[next].last > page and not @is_tied[next])
+}
