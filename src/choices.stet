@@ -1,21 +1,30 @@
 // The placements that are still open to each advertisement, and what each would cost in promises.
 part narrowing
 
+import ./conditions { Preference }
 import ./issue { Ad, Condition, Issue }
 import ./plan { ArticlePage, Plan }
 import ./promises { Score, Spot }
 import ./spreads { is_right_page, page_facing }
 
-// Turns a Score into one number that sorts the same way. An unmet preference costs 1.
-pub data Prices { contracted: Int, left_out: Int }
+// Turns a Score into one number that sorts the same way. An advertiser's preference costs 1.
+pub data Prices { article_preferred: Int, contracted: Int, left_out: Int }
 
 pub fn Prices.new(issue: Issue) -> Prices {
-  contracted = issue.ads.sum(ad => ad.preferred.size) + 1
-  Prices { contracted, left_out: contracted * (issue.ads.sum(ad => ad.contracted.size) + 1) }
+  article_preferred = issue.ads.sum(ad => ad.preferred.size) + 1
+  contracted = article_preferred * (issue.articles.sum(article => article.preferred.size) + 1)
+  Prices {
+    article_preferred,
+    contracted,
+    left_out: contracted * (issue.ads.sum(ad => ad.contracted.size) + 1),
+  }
 }
 
 pub fn Prices.of(self, score: Score) -> Int {
-  score.left_out * @left_out + score.contracted * @contracted + score.preferred
+  score.left_out * @left_out
+    + score.contracted * @contracted
+    + score.article_preferred * @article_preferred
+    + score.preferred
 }
 
 // What stays the same throughout a search.
@@ -63,12 +72,14 @@ pub fn Problem.price(self, ad: Size, spot: Spot?) -> Int {
   at = spot else return @prices.of(Score {
     left_out: 1,
     contracted: booked.contracted.size,
+    article_preferred: 0,
     preferred: booked.preferred.size,
   })
 
   @prices.of(Score {
     left_out: 0,
     contracted: booked.contracted.count(position => not at.meets(position, @issue, @page_count())),
+    article_preferred: 0,
     preferred: booked.preferred.count(position => not at.meets(position, @issue, @page_count())),
   })
 }
@@ -86,8 +97,11 @@ pub fn Window.has(self, page: Int) -> Bool { @first <= page <= @last and @suits[
 
 pub type Choices {
   pub readonly open: List<List<Placement>>,  // for each advertisement
-  pub readonly is_placed: List<Bool>,  // One that isn't placed yet may also be left out.
-  pub readonly windows: List<Window>,  // for each page of the run
+  pub readonly is_placed: List<Bool>,        // One that isn't placed yet may also be left out.
+  pub readonly windows: List<Window>,        // for each page of the run
+  pub readonly undecided: List<Preference>,
+  pub readonly given_up: Size,  // how many of the articles' preferences are counted as lost
+  pub readonly insisted: List<List<Condition>>,  // for each article
   is_tied: List<Bool>,  // whether each page of the run has to come right after the one before
 }
 
@@ -104,11 +118,15 @@ pub fn Choices.new(problem: Problem) -> Choices {
     open: List.filled_by(problem.issue.ads.size, ad => placements(problem, windows, ad)),
     is_placed: List.filled(problem.issue.ads.size, false),
     windows,
+    undecided: [],
+    given_up: 0,
+    insisted: List.filled(problem.issue.articles.size, []),
     is_tied: List.filled(problem.run.size, false),
   }
 
   for article, asked in problem.issue.articles {
     for condition in asked.required { choices.insist(problem, article, condition) }
+    for condition in asked.preferred { choices.undecided.push(Preference { article, condition }) }
   }
 
   choices
@@ -144,6 +162,7 @@ pub type Decision =
   | separate(ban: Ban, otherwise: Ban)  // Every plan keeps at least one of these bans.
   | at_latest(Anchor)                   // This page of the run is on that page or an earlier one.
   | at_earliest(Anchor)
+  | meet(Preference)
 
 // Parts two competitors who are on the two pages of a spread, along with the rest of their trade.
 // Parting only those two would let each of the others take the same page in turn.
@@ -174,6 +193,10 @@ pub fn Choices.decide(edit self, problem: Problem, decision: Decision) {
     :separate(ban, _) => @impose(ban)
     :at_latest(limit) => @windows[limit.index].retain(page => page <= limit.page)
     :at_earliest(limit) => @windows[limit.index].retain(page => page >= limit.page)
+    :meet(preference) => {
+      @settle(preference)
+      @insist(problem, preference.article, preference.condition)
+    }
   }
 }
 
@@ -184,7 +207,15 @@ pub fn Choices.rule_out(edit self, decision: Decision) {
     :separate(_, otherwise) => @impose(otherwise)
     :at_latest(limit) => @windows[limit.index].retain(page => page > limit.page)
     :at_earliest(limit) => @windows[limit.index].retain(page => page < limit.page)
+    :meet(preference) => {
+      @settle(preference)
+      @given_up += 1
+    }
   }
+}
+
+fn Choices.settle(edit self, preference: Preference) {
+  _ = @undecided.remove(@undecided.find(preference) else panic("it's only decided once"))
 }
 
 fn Choices.impose(edit self, ban: Ban) {

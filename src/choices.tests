@@ -109,8 +109,22 @@ test "prices sort as scores do" {
     preferred: [:page(3), :page(5)],
   }
 
-  prices = problem_of([ad]).prices
-  first = Score { left_out: each(0..2), contracted: each(0..3), preferred: each(0..3) }
-  second = Score { left_out: each(0..2), contracted: each(0..3), preferred: each(0..3) }
+  var issue = problem_of([ad]).issue
+  issue.articles[0].preferred = [:color, :unbroken]
+  prices = Prices(issue)
+  first = Score {
+    left_out: each(0..2),
+    contracted: each(0..3),
+    article_preferred: each(0..3),
+    preferred: each(0..3),
+  }
+
+  second = Score {
+    left_out: each(0..2),
+    contracted: each(0..3),
+    article_preferred: each(0..3),
+    preferred: each(0..3),
+  }
+
   expect (prices.of(first) < prices.of(second)) == (first < second)
 }

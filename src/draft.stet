@@ -4,6 +4,7 @@
 // article that isn't across from it, and an article may miss a condition. So no real plan with the
 // same choices is cheaper than a draft, and a draft that has no such fault is the best of them.
 import ./choices { Choices, Placement, Problem }
+import ./conditions { is_met }
 import ./matching { Costs, Matching }
 import ./plan { Content }
 import ./promises { Spot }
@@ -50,7 +51,7 @@ pub fn Draft.cheapest(problem: Problem, choices: Choices, edit matching: Matchin
   var draft = Draft {
     pages: [:cover],
     placements: List.filled(ad_count, none),
-    price: total / scale,
+    price: total / scale + choices.given_up * problem.prices.article_preferred,
   }
 
   var next_in_run = 0
@@ -74,10 +75,16 @@ pub fn Draft.cheapest(problem: Problem, choices: Choices, edit matching: Matchin
 }
 
 // Returns the price of what these pages lose. That can be less than the draft's own price, since an
-// advertisement may face the article that it wanted without having counted on it.
+// advertisement may face the article that it wanted without having counted on it, and a preference
+// that was given up may be met after all.
 pub fn Draft.real_price(self, problem: Problem) -> Int {
   var total = 0
   for ad, placed in @placements { total += problem.price(ad, placed.map(it => @spot(it.page))) }
+  for article, asked in problem.issue.articles {
+    missed = asked.preferred.count(it => not is_met(problem.is_color, @pages, article, it))
+    total += missed * problem.prices.article_preferred
+  }
+
   total
 }
 

@@ -7,7 +7,10 @@
 import ./issue { Article, Condition, Issue, Position }
 import ./promises { Score }
 
-type Filling = ad(Size) | article(Size) | filler
+const nothing_lost = Score { left_out: 0, contracted: 0, article_preferred: 0, preferred: 0 }
+
+// An article's last page carries the count of the preferences that it misses.
+type Filling = ad(Size) | article(index: Size, missed: Size) | filler
 
 // The pages that an article has had so far.
 data Begun { first: Int, count: Int = 0, is_all_color: Bool = true, has_full_spread: Bool = false }
@@ -25,7 +28,6 @@ pub fn best_score(issue: Issue, is_color: [Bool]) -> Score {
   var model = Model { issue, is_color, run: [] }
   for index, article in issue.articles { model.run.grow_by(article.pages, index) }
 
-  nothing_lost = Score { left_out: 0, contracted: 0, preferred: 0 }
   var best = Map.of_pairs([(Used { ads: 0, article_pages: 0 }, nothing_lost)])
   for right in 2..=is_color.size by 2 { best = model.add_spread(best, right) }
 
@@ -37,6 +39,7 @@ pub fn best_score(issue: Issue, is_color: [Bool]) -> Score {
       total = plus(total, Score {
         left_out: 1,
         contracted: ad.contracted.size,
+        article_preferred: 0,
         preferred: ad.preferred.size,
       })
     }
@@ -87,16 +90,18 @@ fn Model.next_article_page(self, used: Used, page: Int) -> (Filling, Used)? {
   index = try @run.get(used.article_pages)
   article = @issue.articles[index]
   after = Used { ads: used.ads, article_pages: used.article_pages + 1 }
-  if article.required.is_empty() { return (:article(index), after) }
+  if article.required.is_empty() and article.preferred.is_empty() {
+    return (:article(index, 0), after)
+  }
 
   var begun = used.begun else Begun { first: page }
   begun.count += 1
   if not @is_color[page - 1] { begun.is_all_color = false }
   if begun.count == 2 { begun.has_full_spread = begun.first / 2 == page / 2 }
-  if begun.count < article.pages { return (:article(index), Used { ..after, begun }) }
+  if begun.count < article.pages { return (:article(index, 0), Used { ..after, begun }) }
 
   if not article.required.all(it => begun.meets(it, page)) { return none }
-  (:article(index), after)
+  (:article(index, article.preferred.count(it => not begun.meets(it, page))), after)
 }
 
 fn Begun.meets(self, condition: Condition, last: Int) -> Bool {
@@ -111,11 +116,13 @@ fn Begun.meets(self, condition: Condition, last: Int) -> Bool {
 }
 
 fn Model.loss(self, filling: Filling, page: Int, across: Filling) -> Score {
-  :ad(index) = filling else return Score { left_out: 0, contracted: 0, preferred: 0 }
+  if filling is :article(_, missed) { return Score { ..nothing_lost, article_preferred: missed } }
+  :ad(index) = filling else return nothing_lost
   ad = @issue.ads[index]
   Score {
     left_out: 0,
     contracted: ad.contracted.count(position => not @is_met(position, page, across)),
+    article_preferred: 0,
     preferred: ad.preferred.count(position => not @is_met(position, page, across)),
   }
 }
@@ -131,7 +138,7 @@ fn Model.is_met(self, position: Position, page: Int, across: Filling) -> Bool {
     :left_page => page % 2 == 1
     :right_page => page % 2 == 0
     :page(number) => page == number
-    :facing(subject) => across is :article(faced)
+    :facing(subject) => across is :article(faced, _)
       and (@issue.articles[faced].title == subject or @issue.articles[faced].kind == subject)
   }
 }
@@ -145,6 +152,7 @@ fn plus(a: Score, b: Score) -> Score {
   Score {
     left_out: a.left_out + b.left_out,
     contracted: a.contracted + b.contracted,
+    article_preferred: a.article_preferred + b.article_preferred,
     preferred: a.preferred + b.preferred,
   }
 }

@@ -25,6 +25,7 @@ pub fn ties(condition: Condition, shown: ArticlePage) -> Bool {
 }
 
 fn Choices.insist(edit self, problem: Problem, article: Size, condition: Condition) {
+  @insisted[article].push(condition)
   for index, shown in problem.run {
     if shown.article != article { continue }
     @windows[index].retain(page => problem.suits(condition, shown, page))
@@ -41,8 +42,8 @@ fn Window.retain(edit self, is_kept: fn(Int) -> Bool) {
   while @first <= @last and not @suits[@last - 1] { @last -= 1 }
 }
 
-// Leaves only the pages and placements that some layout of the whole run allows. If there's no such
-// layout, a window ends up empty.
+// Leaves only the pages and placements that some layout of the whole run allows, and gives up
+// the preferences that none meets. If there's no such layout, a window ends up empty.
 pub fn Choices.narrow(edit self, problem: Problem) {
   var is_free = List.filled(problem.page_count(), true)
   for ad, open in @open {
@@ -66,6 +67,27 @@ pub fn Choices.narrow(edit self, problem: Problem) {
       @windows[faced.index].has(faced.page) and @has_room_before(next, it.page)
     })
   }
+
+  possible = @undecided.filter(it => @can_meet(problem, it))
+  @given_up += @undecided.size - possible.size
+  @undecided = possible
+}
+
+fn Choices.can_meet(self, problem: Problem, preference: Preference) -> Bool {
+  var previous: Window? = none
+  for index, shown in problem.run {
+    if shown.article != preference.article { continue }
+    var window = copy @windows[index]
+    window.retain(page => problem.suits(preference.condition, shown, page))
+    if previous is some(before) {
+      follow(edit window, before, @is_tied[index] or ties(preference.condition, shown))
+    }
+
+    if window.first > window.last { return false }
+    previous = window
+  }
+
+  true
 }
 
 fn follow(edit window: Window, previous: Window, is_tied: Bool) {

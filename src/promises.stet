@@ -1,4 +1,5 @@
-// Judges a plan by what the advertisers were promised.
+// Judges a plan by what the advertisers were promised, and by what its articles prefer.
+import ./conditions
 import ./issue { Ad, Issue, Position, has_no_repeats }
 import ./names { Name }
 import ./plan { Plan }
@@ -10,11 +11,11 @@ pub data Promise { ad: Size, position: Position }
 pub data Unmet { left_out: List<Size>, contracted: List<Promise>, preferred: List<Promise> }
 
 // A lower score is better, and an earlier field outweighs all of the later ones.
-pub data Score { left_out: Size, contracted: Size, preferred: Size }
+pub data Score { left_out: Size, contracted: Size, article_preferred: Size, preferred: Size }
 
 pub Score is Ordered
 
-pub const all_met = Score { left_out: 0, contracted: 0, preferred: 0 }
+pub const all_met = Score { left_out: 0, contracted: 0, article_preferred: 0, preferred: 0 }
 
 spec fn is_honored(plan: Plan, ad: Int, position: Position) -> Bool {
   any at in 0..plan.pages.size {
@@ -60,16 +61,23 @@ spec fn losses(plan: Plan, ad_count: Int) -> Losses {
   }
 }
 
+spec fn article_losses(plan: Plan) -> Int { conditions.count_unmet(plan, plan.issue.articles.size) }
+
 // A plan may only lose more of one thing if it loses less of something that matters more.
 pub spec fn is_no_worse(plan: Plan, than: Plan) -> Bool {
   (now, was) = (losses(plan, plan.issue.ads.size), losses(than, than.issue.ads.size))
   if now.left_out != was.left_out { return now.left_out < was.left_out }
   if now.contracted != was.contracted { return now.contracted < was.contracted }
+  if article_losses(plan) != article_losses(than) {
+    return article_losses(plan) < article_losses(than)
+  }
+
   now.preferred <= was.preferred
 }
 
 pub spec fn loses_nothing(plan: Plan) -> Bool {
   losses(plan, plan.issue.ads.size) == Losses { left_out: 0, contracted: 0, preferred: 0 }
+    and article_losses(plan) == 0
 }
 
 spec fn Unmet.sizes(self) -> Losses {
@@ -216,11 +224,13 @@ pub fn score(plan: Plan) -> Score {
   spec lost = losses(plan, plan.issue.ads.size)
   claim result.left_out == lost.left_out
   claim result.contracted == lost.contracted and result.preferred == lost.preferred
+  claim result.article_preferred == article_losses(plan)
 
   found = unmet(plan)
   Score {
     left_out: found.left_out.size,
     contracted: found.contracted.size,
+    article_preferred: conditions.unmet_preferences(plan).size,
     preferred: found.preferred.size,
   }
 }

@@ -56,10 +56,10 @@ test "an advertisement that's left out has all of its promises unmet" {
 }
 
 test "a contract outweighs any preferences, and a page outweighs any contracts" {
-  one_contract = Score { left_out: 0, contracted: 1, preferred: 0 }
-  expect Score { left_out: 0, contracted: 0, preferred: 9 } < one_contract
+  one_contract = Score { left_out: 0, contracted: 1, article_preferred: 0, preferred: 0 }
+  expect Score { left_out: 0, contracted: 0, article_preferred: 0, preferred: 9 } < one_contract
   expect Score { ..one_contract, contracted: 9 }
-    < Score { left_out: 1, contracted: 0, preferred: 0 }
+    < Score { left_out: 1, contracted: 0, article_preferred: 0, preferred: 0 }
 }
 
 test "each advertisement's losses are listed once, in the file's order, and counted" {
@@ -79,5 +79,5 @@ test "each advertisement's losses are listed once, in the file's order, and coun
   expect found.contracted.map(it => (it.ad, it.position))
     == [(0, :back_cover), (0, :page(4)), (1, :back_cover), (2, :back_cover)]
   expect found.preferred == [Promise { ad: 0, position: :back_cover }]
-  expect score(plan) == Score { left_out: 2, contracted: 4, preferred: 1 }
+  expect score(plan) == Score { left_out: 2, contracted: 4, article_preferred: 0, preferred: 1 }
 }

@@ -134,15 +134,20 @@ fn next_decision(
   hoped: Draft,
   edit rng: random.Rng,
 ) -> Decision? {
-  ad_decision(problem, choices, hoped, edit rng) else article_decision(problem, hoped)
+  ad_decision(problem, choices, hoped, edit rng) else article_decision(problem, choices, hoped)
 }
 
-fn article_decision(problem: Problem, hoped: Draft) -> Decision? {
+fn article_decision(problem: Problem, choices: Choices, hoped: Draft) -> Decision? {
   pages = run_pages(hoped)
   for index, shown in problem.run {
-    for condition in problem.issue.articles[shown.article].required {
-      if misses(problem, pages, index, condition) {
-        return split(problem, Anchor { index, page: pages[index] })
+    if choices.insisted[shown.article].any(it => misses(problem, pages, index, it)) {
+      return split(problem, Anchor { index, page: pages[index] })
+    }
+
+    for preference in choices.undecided {
+      if preference.article == shown.article
+          and misses(problem, pages, index, preference.condition) {
+        return :meet(preference)
       }
     }
   }

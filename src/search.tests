@@ -40,6 +40,20 @@ test "a contract beats any number of preferences for the same page" {
   expect page_of(plan, 1) == 4 and page_of(plan, 0) == 2
 }
 
+test "an article's preference beats any number of an advertiser's, and loses to a contract" {
+  wanted: List<Position> = [:inside_front_cover, :page(2), :front_half]
+  var issue = Issue {
+    title: "T",
+    sheets: [Sheet { pages: 4 }],
+    articles: [Article { title: "A", pages: 1, starts: 3, preferred: [:page(2)] }],
+    ads: [Ad { advertiser: "Cafe", preferred: wanted }],
+  }
+
+  expect planned(issue).plan.pages_of_article(0) == [2]
+  issue.ads[0].contracted = [:page(2)]
+  expect page_of(planned(issue).plan, 0) == 2
+}
+
 test "a search with no tries left keeps the old plan, and says that it didn't finish" {
   before = old_plan(review_issue())
   outcome = improve(before, 0)

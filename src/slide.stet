@@ -1,14 +1,30 @@
 // Slides a plan's advertisements, articles and filler past each other, to their tidiest layout.
 //
 // The advertisements keep their order, as the articles do. So all that matters about the spreads so
-// far is how many of each they hold, and only the cheapest way to each pair of counts is kept.
+// far is how many of each they hold and what an unfinished article has lost, and only the cheapest
+// way to each such state is kept.
 import ./choices { Problem, ties }
 import ./draft { Draft }
+import ./issue { Condition }
 import ./plan { Content }
 import ./promises { Spot }
 
-// How many of the advertisements, and of the pages of the run, have been laid.
-data Laid { ads: Size, run: Size }
+// How many of the advertisements, and of the pages of the run, have been laid. A preference
+// counts once, so `lost` has those that the unfinished article has already been charged for.
+data Laid { ads: Size, run: Size, lost: Lost = Lost {} }
+
+// These are the conditions that more than one page can miss.
+data Lost { color: Bool = false, unbroken: Bool = false, full_spread: Bool = false }
+
+// Returns false if it was lost already.
+fn Lost.add(edit self, condition: Condition) -> Bool {
+  match condition {
+    :color => not replace(edit @color, true)
+    :unbroken => not replace(edit @unbroken, true)
+    :full_spread => not replace(edit @full_spread, true)
+    :left_page | :right_page | :page(_) => true
+  }
+}
 
 // An earlier field outweighs all of the later ones.
 data Cost { price: Int = 0, inside: Int = 0, shifted: Int = 0 }
@@ -54,11 +70,12 @@ pub fn tidiest_layout(problem: Problem, plan: Draft) -> Draft {
 fn Slider.next_spread(self, steps: Map<Laid, Step>, page: Int) -> Map<Laid, Step> {
   var next = Map<Laid, Step>()
   for before, step in steps {
-    for (right, halfway) in @next_pages(before, page) {
-      for (left, after) in @next_pages(halfway, page + 1) {
+    for (right, halfway, right_price) in @next_pages(before, page) {
+      for (left, after, left_price) in @next_pages(halfway, page + 1) {
         if right is :ad(a) and left is :ad(b) and @problem.rivals[a][b] { continue }
 
         var cost = step.cost
+        cost.price += right_price + left_price
         @charge(edit cost, before, page, right, across: left)
         @charge(edit cost, halfway, page + 1, left, across: right)
         if not (next.get(after) is some(known) and known.cost <= cost) {
@@ -71,8 +88,28 @@ fn Slider.next_spread(self, steps: Map<Laid, Step>, page: Int) -> Map<Laid, Step
   next
 }
 
-// Returns what a page may hold, and how much has then been laid.
-fn Slider.next_pages(self, laid: Laid, page: Int) -> List<(Content, Laid)> {
+// Returns what a page may hold, how much has then been laid, and the price of the article
+// preferences that it loses.
+fn Slider.next_pages(self, laid: Laid, page: Int) -> List<(Content, Laid, Int)> {
+  @fillings(laid, page).map(((content, after)) => {
+    shown = @problem.run.get(laid.run) else return (content, after, 0)
+    var lost = laid.lost, price = 0
+    for condition in @problem.issue.articles[shown.article].preferred {
+      is_missed = if content is :article(_) {
+        not @problem.suits(condition, shown, page)
+      } else {
+        ties(condition, shown)
+      }
+
+      if is_missed and lost.add(condition) { price += @problem.prices.article_preferred }
+    }
+
+    if @problem.run.get(after.run)?.article != shown.article { lost = Lost {} }
+    (content, Laid { ..after, lost }, price)
+  })
+}
+
+fn Slider.fillings(self, laid: Laid, page: Int) -> List<(Content, Laid)> {
   if page > @problem.page_count() { return [(:filler, laid)] }
 
   var found = List<(Content, Laid)>()

@@ -1,5 +1,5 @@
 // Drafts pay no heed to whether an article's pages are next to each other. This closes up the
-// articles that the best plan interrupts, as far as that costs no promise.
+// articles that the best plan interrupts, as far as that costs no promise or condition.
 part of search
 
 // The pages of the run from `first` to `last`, which are all of one article.
@@ -84,7 +84,7 @@ fn interruptions(pages: [Int], stretch: Stretch) -> Int {
   (pages[stretch.last] - pages[stretch.first]) - (stretch.last - stretch.first)
 }
 
-// What the advertisers lose matters most, then the pages inside articles, and then the shifts.
+// What the plan loses matters most, then the pages inside articles, and then the shifts.
 fn untidiness(problem: Problem, plan: Draft) -> (Int, Int, Int) {
   pages = run_pages(plan)
   var inside = 0, shifted = 0
