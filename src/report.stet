@@ -9,7 +9,9 @@ import ./search { Outcome }
 import ./spreads { page_name, ranges }
 
 pub fn comparison(old_plan: Plan, outcome: Outcome) -> Text {
-  verdict = if outcome.is_finished {
+  verdict = if outcome.is_finished and old_plan.issue.has_conditions() {
+    "No plan with this running order and these requirements does better."
+  } else if outcome.is_finished {
     "No plan with this running order does better by the advertisers."
   } else {
     "The search ran out of tries, so there may be a better plan. Raise --tries to look further."
