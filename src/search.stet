@@ -21,6 +21,9 @@ pub data Outcome {
   is_finished: Bool,  // False if the tries ran out while a better plan was still possible.
 }
 
+// What a decision is about.
+type Subject = ad(Size) | article(Size)
+
 // The seed is fixed, so that an issue always gets the same plan.
 type Search {
   problem: Problem,
@@ -30,6 +33,7 @@ type Search {
   tries_left: Size,
   good_enough: Int = 0,  // It stops looking once it has a plan of this price.
   rng: random.Rng = random.new(0),
+  dead_ends: List<Subject> = [],  // what was decided just before each, with the latest last
 }
 
 // It may use no port, such as the clock or fresh random numbers, so its plan depends only on these.
@@ -91,68 +95,104 @@ fn Search.run(edit self) -> Bool {
   @explore(copy @choices, @tries_left)
 }
 
-// This is enough to decide about every advertisement, and to undo some of that.
-fn Search.short_search_tries(self) -> Size { 2 * @problem.issue.ads.size + 1 }
+// This is enough to decide about every advertisement and condition, and to undo some of that.
+fn Search.short_search_tries(self) -> Size {
+  condition_count = @problem.issue.articles.sum(it => it.required.size + it.preferred.size)
+  2 * (@problem.issue.ads.size + condition_count) + 1
+}
 
 // Backtracks with only some of the tries that are left.
 fn Search.explore(edit self, take choices: Choices, max_tries: Size) -> Bool {
   saved = max(@tries_left - max_tries, 0)
   @tries_left -= saved
-  is_finished = @backtrack(choices, copy @matching)
+  is_finished = @backtrack(choices, copy @matching, none)
   @tries_left += saved
   is_finished
 }
 
 // Returns false if the tries ran out before it had covered all of these choices.
-fn Search.backtrack(edit self, take choices: Choices, take matching: Matching) -> Bool {
+fn Search.backtrack(
+  edit self,
+  take choices: Choices,
+  take matching: Matching,
+  take last_decided: Subject?,
+) -> Bool {
   while @tries_left > 0 {
     @tries_left -= 1
     if @problem.issue.has_conditions() { choices.narrow(@problem) }
-    hoped = Draft.cheapest(@problem, choices, edit matching) else return true
-    if hoped.price >= @best.price { return true }
+    hoped = @promising_draft(choices, edit matching) else {
+      if last_decided is some(subject) { @note_dead_end(subject) }
+      return true
+    }
 
-    decision = next_decision(@problem, choices, hoped, edit @rng) else {
+    (subject, decision) = @next_decision(choices, hoped) else {
       @best = Draft { ..hoped, price: hoped.real_price(@problem) }
       return true
     }
 
     var narrowed = copy choices
     narrowed.decide(@problem, decision)
-    is_covered = @backtrack(narrowed, copy matching)
+    is_covered = @backtrack(narrowed, copy matching, subject)
     if @best.price <= max(hoped.price, @good_enough) { return true }
     if not is_covered { return false }
     choices.rule_out(decision)
+    last_decided = subject
   }
 
   false
 }
 
+// Returns none if these choices can't beat the best plan.
+fn Search.promising_draft(self, choices: Choices, edit matching: Matching) -> Draft? {
+  hoped = try Draft.cheapest(@problem, choices, edit matching)
+  if hoped.price < @best.price { hoped } else { none }
+}
+
+// An issue with no conditions does well enough without this, which would change the plan it gets.
+fn Search.note_dead_end(edit self, subject: Subject) {
+  if not @problem.issue.has_conditions() { return }
+  @dead_ends.retain(it => it != subject)
+  @dead_ends.push(subject)
+}
+
+// What led to a dead end most lately is decided first, and so ranks lowest. Otherwise one clash
+// would be found again under every choice about the things that have nothing to do with it.
+fn rank(dead_ends: [Subject], subject: Subject) -> Int {
+  at = dead_ends.find(subject) else return dead_ends.size
+  dead_ends.size - 1 - at
+}
+
 // Returns none if the draft is a real plan.
-fn next_decision(
+fn Search.next_decision(edit self, choices: Choices, hoped: Draft) -> (Subject, Decision)? {
+  var found = article_decisions(@problem, choices, hoped)
+  if ad_decision(@problem, choices, hoped, @dead_ends, edit @rng) is some(it) {
+    found.insert(0, it)
+  }
+
+  found.min_by(((subject, _)) => rank(@dead_ends, subject))
+}
+
+// Returns a decision for each place where the draft misses a condition that it hasn't given up.
+fn article_decisions(
   problem: Problem,
   choices: Choices,
   hoped: Draft,
-  edit rng: random.Rng,
-) -> Decision? {
-  ad_decision(problem, choices, hoped, edit rng) else article_decision(problem, choices, hoped)
-}
-
-fn article_decision(problem: Problem, choices: Choices, hoped: Draft) -> Decision? {
+) -> List<(Subject, Decision)> {
   pages = run_pages(hoped)
+  var found = List<(Subject, Decision)>()
   for index, shown in problem.run {
-    if choices.insisted[shown.article].any(it => misses(problem, pages, index, it)) {
-      return split(problem, Anchor { index, page: pages[index] })
+    for wish in choices.undecided {
+      if wish.article == shown.article and misses(problem, pages, index, wish.condition) {
+        found.push((:article(shown.article), :meet(wish)))
+      }
     }
 
-    for preference in choices.undecided {
-      if preference.article == shown.article
-          and misses(problem, pages, index, preference.condition) {
-        return :meet(preference)
-      }
+    if choices.insisted[shown.article].any(it => misses(problem, pages, index, it)) {
+      found.push((:article(shown.article), split(problem, Anchor { index, page: pages[index] })))
     }
   }
 
-  none
+  found
 }
 
 // True if this page of the run is in the wrong place, or is parted from a next one that's tied to
@@ -176,8 +216,9 @@ fn ad_decision(
   problem: Problem,
   choices: Choices,
   hoped: Draft,
+  dead_ends: [Subject],
   edit rng: random.Rng,
-) -> Decision? {
+) -> (Subject, Decision)? {
   var doubtful = List<(Size, Placement)>()
   for ad, placed in hoped.placements {
     placement = placed else continue
@@ -188,7 +229,10 @@ fn ad_decision(
   // short searches from all making the same mistake.
   noise = List.filled_by(choices.open.size, _ => rng.between(1, 4))
   doubtful.sort_by(
-    ((ad, placement)) => noise[ad] * choices.open[ad].count(it => it.price <= placement.price)
+    ((ad, placement)) => (
+      rank(dead_ends, :ad(ad)),
+      noise[ad] * choices.open[ad].count(it => it.price <= placement.price),
+    )
   )
 
   // If several count on facing the same page, decide who gets it before deciding where it goes.
@@ -196,17 +240,18 @@ fn ad_decision(
   for (ad, placement) in doubtful {
     anchor = placement.faces else continue
     if hoped.placements.count(it => it?.faces?.index == anchor.index) > 1 {
-      return :face(ad, anchor.index)
+      return (:ad(ad), :face(ad, anchor.index))
     }
   }
 
   (ad, placement) = try doubtful.first()
-  if placement.faces is not none { return :place(ad, placement) }
+  if placement.faces is not none { return (:ad(ad), :place(ad, placement)) }
 
   // It counts on no article, so it's only in doubt because it faces a competitor.
   across = page_facing(placement.page, problem.page_count()) else panic("it faces a page")
   :ad(rival) = hoped.pages[across - 1] else panic("it faces an advertisement")
-  separation(problem, Ban { page: across, ads: [rival] }, Ban { page: placement.page, ads: [ad] })
+  ban = Ban { page: across, ads: [rival] }
+  (:ad(ad), separation(problem, ban, Ban { page: placement.page, ads: [ad] }))
 }
 
 fn holds_up(problem: Problem, hoped: Draft, ad: Size, placement: Placement) -> Bool {

@@ -264,6 +264,16 @@ test "every promise is kept in a full issue where that's possible" {
   }
 }
 
+fn ordinary_issue(seed: Int) -> Issue {
+  samples.with_conditions(seed, samples.oversold(seed, [4, 16, 32, 32], 21 + seed % 3, 21), 0.5)
+}
+
+test "the search usually finishes for 84 pages with conditions on half of the articles" {
+  set_time_limit(120s)
+  issues = List.filled_by(30, ordinary_issue)
+  expect issues.count(issue => improve(old_plan(issue), 5000).is_finished) >= 26
+}
+
 test "in crowded issues, short searches do better than backtracking alone" {
   set_time_limit(120s)
   var with_short_searches = 0, without = 0
