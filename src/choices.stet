@@ -100,7 +100,7 @@ pub type Choices {
   pub readonly is_placed: List<Bool>,        // One that isn't placed yet may also be left out.
   pub readonly windows: List<Window>,        // for each page of the run
   pub readonly undecided: List<Preference>,
-  pub readonly given_up: Size,  // how many of the articles' preferences are counted as lost
+  given_up: Size,  // how many of the articles' preferences are counted as lost
   pub readonly insisted: List<List<Condition>>,  // for each article
   is_tied: List<Bool>,  // whether each page of the run has to come right after the one before
 }

@@ -68,6 +68,22 @@ test "requirements close pages to the other articles and to advertisements" {
   expect choices.open[0].filter_map(it => it.faces) == [Anchor { index: 2, page: 6 }]
 }
 
+fn preferences_lost(preferred: [Condition]) -> Int {
+  var issue = problem_of([]).issue
+  issue.articles[0].preferred = preferred
+  problem = Problem(old_plan(issue))
+  var choices = Choices(problem)
+  choices.narrow(problem)
+  choices.preferences_lost(problem)
+}
+
+test "preferences that are impossible, alone or together, are counted before any decision" {
+  expect preferences_lost([:color, :unbroken, :full_spread, :right_page, :page(4)]) == 0
+  expect preferences_lost([:page(6), :page(9), :color]) == 2
+  expect preferences_lost([:left_page, :color, :full_spread]) == 1
+  expect preferences_lost([:page(2), :page(3), :page(4), :page(9)]) == 3
+}
+
 test "only one advertisement can face a page" {
   problem = problem_of(List.filled(2, Ad { advertiser: "M", preferred: [:facing("review")] }))
   var choices = Choices(problem)

@@ -51,7 +51,7 @@ pub fn Draft.cheapest(problem: Problem, choices: Choices, edit matching: Matchin
   var draft = Draft {
     pages: [:cover],
     placements: List.filled(ad_count, none),
-    price: total / scale + choices.given_up * problem.prices.article_preferred,
+    price: total / scale + choices.preferences_lost(problem) * problem.prices.article_preferred,
   }
 
   var next_in_run = 0

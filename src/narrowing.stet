@@ -68,19 +68,42 @@ pub fn Choices.narrow(edit self, problem: Problem) {
     })
   }
 
-  possible = @undecided.filter(it => @can_meet(problem, it))
+  possible = @undecided.filter(it => @can_meet(problem, it.article, [it.condition]))
   @given_up += @undecided.size - possible.size
   @undecided = possible
 }
 
-fn Choices.can_meet(self, problem: Problem, preference: Preference) -> Bool {
+// Counts the article preferences that were given up, and the fewest more that will have to be
+// because they clash with others of the same article.
+pub fn Choices.preferences_lost(self, problem: Problem) -> Int {
+  var lost = Int(@given_up)
+  for wishes in @undecided.chunks_by(it => it.article) {
+    lost += @fewest_missed(problem, wishes, [])
+  }
+
+  lost
+}
+
+fn Choices.fewest_missed(self, problem: Problem, wishes: [Preference], met: [Condition]) -> Int {
+  wish = wishes.first() else return 0
+  more = met + [wish.condition]
+  var fewest: Int = wishes.size
+  if @can_meet(problem, wish.article, more) { fewest = @fewest_missed(problem, wishes[1..], more) }
+  if fewest > 1 {
+    fewest = min(fewest, 1 + @fewest_missed(problem, wishes[1..], met))
+  }
+
+  fewest
+}
+
+fn Choices.can_meet(self, problem: Problem, article: Size, wanted: [Condition]) -> Bool {
   var previous: Window? = none
   for index, shown in problem.run {
-    if shown.article != preference.article { continue }
+    if shown.article != article { continue }
     var window = copy @windows[index]
-    window.retain(page => problem.suits(preference.condition, shown, page))
+    window.retain(page => wanted.all(it => problem.suits(it, shown, page)))
     if previous is some(before) {
-      follow(edit window, before, @is_tied[index] or ties(preference.condition, shown))
+      follow(edit window, before, @is_tied[index] or wanted.any(it => ties(it, shown)))
     }
 
     if window.first > window.last { return false }

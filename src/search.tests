@@ -274,6 +274,19 @@ test "the search usually finishes for 84 pages with conditions on half of the ar
   expect issues.count(issue => improve(old_plan(issue), 5000).is_finished) >= 26
 }
 
+test "the search usually finishes even if half of the articles prefer more than they can have" {
+  set_time_limit(120s)
+  var issues = List.filled_by(20, ordinary_issue)
+  for edit issue in issues {
+    for at, edit article in issue.articles {
+      article.required = []
+      article.preferred = if at % 2 == 0 { [:color, :unbroken, :full_spread] } else { [] }
+    }
+  }
+
+  expect issues.count(issue => improve(old_plan(issue), 5000).is_finished) >= 13
+}
+
 test "in crowded issues, short searches do better than backtracking alone" {
   set_time_limit(120s)
   var with_short_searches = 0, without = 0
