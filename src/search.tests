@@ -221,8 +221,9 @@ test "no plan of 48 pages and ten advertisements beats a finished search" {
 test "a search that runs out of tries at any stage doesn't say that it finished" {
   set_time_limit(120s)
   var cut_short = 0, finished_late = 0
+  share = each(0.0, 0.7)
   for seed in 0..40 {
-    before = old_plan(samples.tangled(seed, [4, 8, 4], 5, 5))
+    before = old_plan(samples.with_conditions(seed, samples.tangled(seed, [4, 8, 4], 5, 5), share))
     best = model.best_score(before.issue, before.is_color)
     for tries in [0, 1, 2, 3, 4, 5, 8, 12, 20, 40, 80, 160] {
       var search = Search(Problem(before), before, tries)
@@ -247,8 +248,9 @@ test "a search that runs out of tries at any stage doesn't say that it finished"
 
 test "the old plan is kept whenever no plan is better" {
   var kept = 0
+  share = each(0.0, 0.7)
   for seed in 0..300 {
-    before = old_plan(samples.tangled(seed, [4, 8], 3, 2))
+    before = old_plan(samples.with_conditions(seed, samples.tangled(seed, [4, 8], 3, 2), share))
     if score(before) != model.best_score(before.issue, before.is_color) { continue }
     expect improve(before, 3000).plan.pages == before.pages
     kept += 1
@@ -321,6 +323,15 @@ test "closing up articles costs no promise, however few tries there are" {
   set_time_limit(120s)
   for seed in 0..200 {
     issue = samples.tangled(seed, [4, 8 + 8 * (seed % 2)], 3 + seed % 4, 3 + seed % 5)
+    for tries in [4, 12, 20, 80] { expect_no_promise_lost_to_tidying(issue, tries) }
+  }
+}
+
+test "closing up articles costs no condition, however few tries there are" {
+  set_time_limit(120s)
+  for seed in 0..200 {
+    issue =
+      samples.with_conditions(seed, samples.tangled(seed, [4, 16], 3 + seed % 4, seed % 6), 0.7)
     for tries in [4, 12, 20, 80] { expect_no_promise_lost_to_tidying(issue, tries) }
   }
 }
@@ -442,8 +453,10 @@ fn best_deal(
 
 test "no plan with the advertisements in the same order has fewer pages inside articles" {
   set_time_limit(120s)
+  share = each(0.0, 0.7)
   for seed in 0..200 {
-    plan = planned(samples.tangled(seed, [4, 8], 6 + seed % 3, 2 + seed % 3)).plan
+    issue = samples.tangled(seed, [4, 8], 6 + seed % 3, 2 + seed % 3)
+    plan = planned(samples.with_conditions(seed, issue, share)).plan
     backward = plan.pages.reversed()
     var pages: List<Content> = [:cover]
     var piles: List<List<Content>> = [
@@ -453,6 +466,16 @@ test "no plan with the advertisements in the same order has fewer pages inside a
     ]
 
     expect standing(plan) == best_deal(plan, edit pages, edit piles)
+  }
+}
+
+test "conditions shift articles no further than they need to, in the advertisements' order" {
+  for seed in 0..200 {
+    before =
+      old_plan(samples.with_conditions(seed, samples.tangled(seed, [4, 8], 4, seed % 3), 0.8))
+    (problem, plan) = (Problem(before), improve(before, 3000).plan)
+    found = Draft { pages: plan.pages, placements: [], price: problem.prices.of(score(plan)) }
+    expect untidiness(problem, found) == untidiness(problem, slide.tidiest_layout(problem, found))
   }
 }
 

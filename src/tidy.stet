@@ -23,9 +23,10 @@ fn Search.close_up_articles(edit self) {
 
   @best = tidiest
 
-  // A gap that can't be closed may still be narrowed.
+  // A gap that can't be closed may still be narrowed. And a decision about a condition may have
+  // shifted articles further than an equally good plan would.
   (price, inside, shifted) = untidiness(@problem, @best)
-  if inside > 0 {
+  if inside > 0 or (shifted > 0 and @problem.issue.has_conditions()) {
     slid = slide.tidiest_layout(@problem, @best)
     if untidiness(@problem, slid) < (price, inside, shifted) { @best = slid }
   }
