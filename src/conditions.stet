@@ -114,6 +114,8 @@ pub fn unmet_preferences(plan: Plan) -> List<Preference> {
 
   var found = List<Preference>()
   for article, asked in plan.issue.articles {
+    invariant found.size == count_unmet(plan, article)
+
     found += asked.preferred
       .map(condition => Preference { article, condition })
       .filter(it => not is_met(plan.is_color, plan.pages, article, it.condition))
