@@ -117,8 +117,8 @@ test "an unknown condition or a page below 1 is refused" {
 }
 
 // The proofs begin with the issue as it was read, so they can't see a promise that's lost here.
-test "reading keeps every article, advertisement, promise and competitor" (seed: u32) {
-  var written = samples.tangled(seed, [4, 16], 8, 10)
+test "reading keeps every article, advertisement, promise, condition and competitor" (seed: u32) {
+  var written = samples.with_conditions(seed, samples.tangled(seed, [4, 16], 8, 10), 0.5)
   while written.competitors.find_where(group => group.size < 2) is some(at) {
     expect Issue.read(json.encode(written)) fails Mistake.group_too_small(_)
     _ = written.competitors.remove(at)

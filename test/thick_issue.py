@@ -1,7 +1,8 @@
 #!/usr/bin/env python3
 """Plans a fully booked issue of 196 pages with the built program, and checks what it draws.
 
-The pages are read back from the drawing, so this judges them as the production desk would.
+The pages are read back from the drawing, so this judges them as the production desk would. The issue
+is then planned again, with conditions on half of its articles.
 """
 import json
 import os
@@ -85,3 +86,40 @@ old, new = map(check, output.split("THE NEW PLAN"))
 # Only one advertisement can have the back cover, and only one page 50. The rest can all be kept.
 wanting = [sum(ad["contracted"] == [one] for ad in ads) for one in ("back_cover", {"page": 50})]
 assert new == (0, sum(wanting) - 2) and new < old, (old, new)
+
+
+def conditions_met(text):
+    """Returns, for each article, whether the drawing meets each condition."""
+    pages, found = read_drawing(text), []
+    for article in articles:
+        on = [at + 1 for at, page in enumerate(pages) if page[2] == article["title"]]
+        found.append(
+            {
+                "color": all(pages[page - 1][0] for page in on),
+                "unbroken": on[-1] - on[0] == len(on) - 1,
+                "full_spread": on[1:2] == [on[0] ^ 1],
+                "left_page": on[0] % 2 == 1,
+                "right_page": on[0] % 2 == 0,
+            }
+        )
+    return found
+
+
+for article, met in list(zip(articles, conditions_met(output.split("THE NEW PLAN")[0])))[::2]:
+    article["required"] = rng.sample([name for name in met if met[name]], 1)
+    article["preferred"] = rng.sample(list(met), 2)
+with open("issue.json") as plain, open("conditions.json", "w") as file:
+    json.dump({**json.load(plain), "articles": articles}, file)
+
+for tries in ("300", "5000"):
+    command = [os.environ["PROGRAM"], "--tries", tries, "conditions.json"]
+    scores = []
+    for text in subprocess.check_output(command, encoding="utf-8").split("THE NEW PLAN"):
+        unmet = []
+        for article, met in zip(articles, conditions_met(text)):
+            assert all(met[name] for name in article.get("required", []))
+            missed = [name for name in article.get("preferred", []) if not met[name]]
+            unmet += [(article["title"], name.replace("_", " ")) for name in missed]
+        assert re.findall(r"(Piece \d+) wanted to (?:be in|be|open on a) (.*), but", text) == unmet
+        scores.append((*check(text), len(unmet)))
+    assert scores[1] < scores[0], scores
