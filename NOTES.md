@@ -1,7 +1,9 @@
 # Notes
 
 ## Open questions
-None.
+- The ticket says that closing up articles "costs no condition". That's taken to mean what it does for
+  promises: no requirement is broken, and the plan ranks no worse. So closing up may trade one article
+  preference for another. Should it keep the very same ones?
 
 ## Rules that must always hold
 1. Every page is accounted for: it holds the front cover, one page of an article, one advertisement,

@@ -7,7 +7,7 @@ each leaves unmet.
 - **The old plan** comes from a Python module, legacy/pageplan.py. It works out the color pages, and
   drops each advertisement into the first gap that suits its color and its competitors.
 - **The new plan** keeps that color map. It backtracks over the positions that were promised, and
-  shifts articles to make them possible.
+  shifts articles to make them possible, and to give the articles what the editor asked for.
 
 ## Running it
 Building needs Python 3.11 or later and a C compiler. Keep the folder main.foreign beside the program.
@@ -36,6 +36,10 @@ small one that's full of competitors, it may run out of tries, and then prints t
 finish, so keep the better of two runs. By default, 84 oversold pages take up to 2 seconds, 196 take
 10 to 20, and 388 about 45.
 
+With conditions on half of the articles, 84 pages and 21 advertisements take about a second at most.
+The search finished in about nine in ten such trial issues, and in two in three of those where a third
+of the advertisers also wanted to face a review. At 388 pages it usually runs out of tries.
+
 It exits with 0 when the plans are printed, even if something is unmet, with 2 for a mistake in the
 command or the file, and with 1 if planning or printing fails.
 
@@ -44,7 +48,7 @@ command or the file, and with 1 if planning or printing fails.
       "title": "Spring",
       "sheets": [{"pages": 4, "color": "both"}, {"pages": 4}],
       "articles": [
-        {"title": "White City", "pages": 2},
+        {"title": "White City", "pages": 2, "required": ["unbroken"], "preferred": ["color"]},
         {"title": "Three Novels", "kind": "review", "pages": 2, "starts": 4}
       ],
       "ads": [
@@ -57,7 +61,12 @@ command or the file, and with 1 if planning or printing fails.
 - **Sheets** are nested, outermost first, and fold into 4, 8, 16 or 32 pages. `color` names the sides
   that are printed in color: `neither` (the default), `outer`, `inner` or `both`.
 - **Articles** are in running order. `starts` is the page where the editor pencilled one, if it isn't
-  right after the one before. Page 1 is the front cover.
+  right after the one before. Page 1 is the front cover. An article's `required` and `preferred`
+  conditions are any of `color` (on all of its pages), `unbroken` (no advertisement or filler between
+  its pages), `full_spread` (its first two pages face each other), and `left_page`, `right_page` and
+  `{"page": 7}`, which are about its first page. A requirement holds in both plans, whatever it costs
+  the advertisers, so the file is refused unless it's met as pencilled. A preference ranks below a
+  contract and above an advertiser's preference, and each plan lists those that it leaves unmet.
 - **Ads** take a page each, and are numbered in the file's order. Their `contracted` and `preferred`
   positions are any of `back_cover`, `inside_front_cover`, `inside_back_cover`, `center_spread`,
   `front_half`, `left_page`, `right_page`, `{"page": 7}`, and `{"facing": "review"}`, which takes an
@@ -80,16 +89,20 @@ plan can skip the check, and that a plan passes exactly when it keeps these rule
 - A color advertisement is on a page that the old module named as a color page.
 - Competitors don't share a spread. Telling that two spellings, pointed or not, are one advertiser is
   only tested.
+- Every article's required conditions are met.
 
 Each run also checks that the new plan is no worse than the old one. It's proved that this check
-compares the true numbers of advertisements left out, then of contracts unmet, and then of
-preferences unmet.
+compares the true numbers of advertisements left out, then of contracts unmet, then of article
+preferences unmet, and then of advertisers' preferences unmet.
 
 **Proved.** These proofs begin with the issue as it was read, and end at the lists and the verdict.
-That reading loses no promise, matching names, and putting the results into words, are only tested.
+That reading loses no promise or condition, matching names, and putting the results into words, are
+only tested.
 - A plan's lists of what's unmet have each contracted or preferred position exactly when the plan
   doesn't honor it, and each advertisement exactly when it has no page. They have nothing else, and
   for an issue that was read from a file, nothing twice.
+- The list of article preferences unmet has each one exactly when the plan doesn't meet it. It too has
+  nothing else, and for an issue that was read from a file, nothing twice.
 - The list of shifted articles has an article exactly when any of its pages has moved.
 - The last line says that no plan is better exactly when nothing is unmet, or the full search says
   that it finished. One of the short searches can't cause that. That the full search really
@@ -108,10 +121,14 @@ The compiler also checks that the search reads no clock, file or fresh random nu
 - That a finished search has the best plan. It's compared with every possible plan for issues of 8 and
   12 pages, and with an exact model for up to 48 pages and ten advertisements. Those issues have
   overlapping groups of competitors, and some of the searches are cut short at each of their stages.
+  Issues with conditions are compared with every possible plan for 8 pages, and with the model for up
+  to 36.
+- That the search usually finishes for 84 pages with conditions on half of the articles.
+- That a file is refused just when its pencilled pages miss a requirement.
 - That a hundred 16-page issues full of competitors get their best plan, finished or not. A rare one
   like them doesn't.
 - That the old plan is kept if none is better.
-- That closing up articles costs no promise, and that no plan with the advertisements in the same
+- That closing up articles makes no plan worse, and that no plan with the advertisements in the same
   order has fewer pages inside articles. Beyond that, keeping them in one piece and shifting them
   little are best efforts.
 - Reading the file, matching up spellings of a name, which mistake is reported, the drawing, the
