@@ -1,16 +1,20 @@
 # Notes
 
 ## Open questions
-- The ticket says that closing up articles "costs no condition". That's taken to mean what it does for
-  promises: no requirement is broken, and the plan ranks no worse. So closing up may trade one article
-  preference for another. Should it keep the very same ones?
+- The ticket gives each standby advertisement "the lowest-numbered filler page that's left", but that
+  page may face a competitor, which SPEC.md and rule 4 forbid. The rule is kept: the entry takes the
+  lowest filler page that faces no competitor, or else is unused, even though filler remains. Is that
+  what the desk wants?
+- A group of competitors may name an advertiser who is only on standby, since there's no other way to
+  keep that one from a rival. Should every competitor still need a booked advertisement?
 
 ## Rules that must always hold
-1. Every page is accounted for: it holds the front cover, one page of an article, one advertisement,
-   or filler. No page of an article is lost or printed twice, and no advertisement runs twice.
+1. Every page is accounted for: it holds the front cover, one page of an article, one advertisement
+   (booked or standby), or filler. No page of an article is lost or printed twice, and no advertisement
+   runs twice.
 2. Each article's pages stay in reading order, and the articles stay in the editor's order.
 3. A color advertisement only ever lands on a page that's printed in color.
-4. Competing advertisers never share a spread, however their names are pointed.
+4. Competing advertisers never share a spread, booked or standby, however their names are pointed.
 5. A contracted position is honored or reported as unmet, and so is a preference. An advertisement
    that gets no page is reported too.
 6. The new plan is never worse than the old module's.
@@ -20,6 +24,9 @@
 9. No printed plan breaks an article's required condition, even when the tries run out.
 10. An article's preference is listed as unmet exactly when the plan doesn't meet it.
 11. When the last line says that no plan does better, none that keeps the requirements does.
+12. Standby advertisements never move an article or a booked advertisement, or change what's listed as
+    unmet.
+13. In each plan, every standby advertisement is either on exactly one page or listed as unused.
 
 ## Other rules
 - Every advertisement takes one whole page.
@@ -51,8 +58,13 @@
 - Every Hebrew mark that sits on a letter is ignored, with dagesh, the shin and sin dots and the
   Masoretic dots among them. A single character for a pointed letter, such as U+FB2A, matches the bare
   letter. A name with nothing but such marks is blank, and is refused.
-- A competitor with no advertisement in the issue is refused, since it's probably misspelled. So is an
-  unknown field, and so are articles that overlap or don't fit as pencilled.
+- A competitor with no advertisement in the issue, booked or standby, is refused, since it's probably
+  misspelled. So is an unknown field, and so are articles that overlap or don't fit as pencilled.
+- An advertiser's first spelling is looked for among the booked advertisements, and then the standby.
+- A filler page that one standby advertisement passes over, since it faces a competitor, is still open
+  to later ones. An earlier one is never moved to make room.
+- A standby advertisement inside an article breaks it, just as the filler did. It never stands in for
+  its advertiser's booked advertisement, or meets a position that was promised to that one.
 - Only one mistake in a file is reported. The last to be looked for are a group with too few
   advertisers, then an unclear name to face, and then a requirement that's unmet as pencilled. Groups
   go in order, names by advertisement with contracts before preferences, and requirements by article
@@ -68,6 +80,7 @@
   shifts. No such plan that has the advertisements in the same order has fewer pages inside articles,
   but one with another order may. Filler is left inside an article if promises or conditions hold its
   pages apart.
+- Closing up articles may trade one article preference for another, so long as the plan ranks no worse.
 - The same file and the same number of tries always give the same plan. More tries take the search
   down other paths, so if it still doesn't finish, its plan may be worse than with fewer.
 - Names in any right-to-left script are printed between Unicode isolate marks in the drawings and
