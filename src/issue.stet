@@ -53,6 +53,7 @@ pub data Issue {
   sheets: List<Sheet>,           // outermost first
   articles: List<Article> = [],  // in running order
   ads: List<Ad> = [],
+  standby: List<Name> = [],            // the advertiser of each page that may replace filler
   competitors: List<List<Name>> = [],  // groups of advertisers who compete with each other
 }
 
@@ -104,7 +105,7 @@ pub fn Issue.read(source: [u8]) -> Issue {
   }
 
   claim if succeeds {
-    every group in result.competitors { has_two_advertisers(group, result.ads) }
+    every group in result.competitors { has_two_advertisers(group, result) }
   }
 
   claim if succeeds { result.has_clear_promises() }
@@ -128,17 +129,18 @@ pub fn Issue.read(source: [u8]) -> Issue {
   issue
 }
 
-spec fn has_two_advertisers(group: [Name], ads: [Ad]) -> Bool {
-  (every name in group { ads.any(ad => ad.advertiser == name) })
-    and any name in group { name != group[0] }
+spec fn has_two_advertisers(group: [Name], issue: Issue) -> Bool {
+  (every name in group {
+    issue.ads.any(ad => ad.advertiser == name) or issue.standby.has(name)
+  }) and any name in group { name != group[0] }
 }
 
 fn Issue.check_competitors(self) {
-  claim succeeds == every group in @competitors { has_two_advertisers(group, @ads) }
+  claim succeeds == every group in @competitors { has_two_advertisers(group, self) }
 
   // A misspelled competitor would otherwise be free to share a spread with its rivals.
   for group in @competitors {
-    if group.first_where(name => not @ads.any(ad => ad.advertiser == name)) is some(unknown) {
+    if group.first_where(name => not @has_advertiser(name)) is some(unknown) {
       fail Mistake.unknown_competitor(unknown)
     }
   }
@@ -146,6 +148,10 @@ fn Issue.check_competitors(self) {
   for at, group in @competitors {
     if group.all(name => name == group[0]) { fail Mistake.group_too_small(at + 1) }
   }
+}
+
+fn Issue.has_advertiser(self, name: Str) -> Bool {
+  @ads.any(ad => ad.advertiser == name) or @standby.has(name)
 }
 
 // Where an advertisement asks to face a kind that the issue has, no other article has that title.
@@ -188,6 +194,8 @@ fn Issue.respell_names(edit self) {
     for edit position in ad.contracted { position.respell(edit subjects) }
     for edit position in ad.preferred { position.respell(edit subjects) }
   }
+
+  for edit name in @standby { name = advertisers.usual(name) }
 
   for edit group in @competitors {
     for edit name in group { name = advertisers.usual(name) }

@@ -45,6 +45,29 @@ test "a name has one spelling however it's typed" {
   expect issue.ads[0].contracted == [:facing("Review")] and issue.ads[1].preferred == [:facing("A")]
 }
 
+test "a standby name may repeat, and is spelled as it's booked, or else as it first stands by" {
+  issue = eight_pages(`
+    "competitors": [["OFFER", "bank one"]],
+    "standby": ["BANK  one", " Offer\u0007", "offer", "\u200fBank one"],
+    "ads": [{"advertiser": "Bank One"}]
+    `)
+  expect issue.standby == ["Bank One", "Offer", "Offer", "Bank One"]
+  expect issue.competitors == [["Offer", "Bank One"]]
+}
+
+test "a blank standby name is refused" {
+  fields = `"standby": ["Offer", "NAME"]`.replace("NAME", each("", "  ", `\u05b8`))
+  expect complaint(fields) == `"standby[1]": can't be blank`
+}
+
+test "competitors may be only on standby, and a group still needs two who have advertisements" {
+  fields = `"standby": ["A", "a", "B"], "competitors": [["A", "NAME"]]`
+  expect complaint(fields.replace("NAME", "B")) == "accepted"
+  expect complaint(fields.replace("NAME", "C")) == `the competitor "C" has no advertisement`
+  expect complaint(fields.replace("NAME", "a"))
+    == "competitor group 1 needs at least two different advertisers"
+}
+
 // Each row has the ways that keyboards and word processors write one mark, as JSON has them.
 const marks: List<List<Text>> = [
   [`'`, `\u05f3`, `\u2018`, `\u2019`, `\u02bc`, `\u2032`, `\u00b4`, `\u0060`],
