@@ -15,7 +15,7 @@ pub spec fn meets(is_color: [Bool], pages: [Content], article: Int, condition: C
             and pages[later] is :article(b)
             and a.article == article
             and b.article == article {
-          every between in earlier..later { pages[between] is not :ad(_) | :filler }
+          every between in earlier..later { pages[between] is not :ad(_) | :standby(_) | :filler }
         }
       }
     }
@@ -60,7 +60,7 @@ fn is_in_color(is_color: [Bool], pages: [Content], article: Size) -> Bool {
 fn is_unbroken(pages: [Content], article: Size) -> Bool {
   first = pages.find_where(it => is_of(it, article)) else return true
   last = pages.find_last_where(it => is_of(it, article)) else return true
-  not pages[first..last].any(it => it is :ad(_) | :filler)
+  not pages[first..last].any(it => it is :ad(_) | :standby(_) | :filler)
 }
 
 fn opens_on(pages: [Content], article: Size, is_wanted: fn(Int) -> Bool) -> Bool {

@@ -22,7 +22,7 @@ fn met_on(numbers: [Int], other: Content) -> List<Condition> {
 }
 
 test "each condition asks for just what it says" {
-  other: Content = each(:filler, :ad(0))
+  other: Content = each(:filler, :ad(0), :standby(0))
   expect met_on([4, 5], other) == [:color, :unbroken, :full_spread, :right_page, :page(4)]
   expect met_on([4, 5, 8], other) == [:color, :full_spread, :right_page, :page(4)]
   expect met_on([4, 5, 6], other) == [:unbroken, :full_spread, :right_page, :page(4)]

@@ -53,6 +53,7 @@ fn labels(plan: Plan, page: Int) -> (Text, Text) {
       ad = plan.issue.ads[index]
       ("AD {index + 1}{if ad.color { ", color" } else { "" }}", ad.advertiser)
     }
+    :standby(entry) => ("STANDBY {entry + 1}", plan.issue.standby[entry])
     :article(shown) => {
       article = plan.issue.articles[shown.article]
       kind: Text = article.kind else "article"

@@ -1,5 +1,6 @@
 import ./issue { Ad, Article, Issue, Sheet }
 import ./old_module { old_plan }
+import ./plan { Content }
 
 fn drawn(article: Article, advertiser: Str) -> Text {
   spreads(old_plan(Issue {
@@ -37,4 +38,13 @@ test "Hebrew titles are isolated from each other, and their vowel points take no
 test "Syriac titles are isolated too" {
   cell = "│ \u{2068}ܐܪܡܝܐ\u{2069}           │"
   expect drawn(Article { title: "ܐܪܡܝܐ", pages: 2 }, "Museum").contains(cell + cell)
+}
+
+test "a standby advertisement has its number above its name" {
+  issue = Issue { title: "T", sheets: [Sheet { pages: 4 }], standby: ["Offer", "Alon Books"] }
+  pages: List<Content> = [:cover, :standby(1), :standby(0), :filler]
+  expect spreads(Plan.checked(issue, List.filled(4, false), pages)).lines()[1..3] == [
+    "│ STANDBY 1       ││ STANDBY 2       │   │ COVER           │",
+    "│ Offer           ││ Alon Books      │   │ T               │",
+  ]
 }

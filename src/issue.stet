@@ -246,9 +246,13 @@ pub fn Issue.pencilled_starts(self) -> List<Int> {
   starts
 }
 
-// Takes the indexes of two advertisements. An advertiser doesn't compete with itself.
+// Takes the indexes of two booked advertisements.
 pub fn Issue.are_competitors(self, ad: Size, other: Size) -> Bool {
-  (first, second) = (@ads[ad].advertiser[..], @ads[other].advertiser[..])
+  @advertisers_compete(@ads[ad].advertiser, @ads[other].advertiser)
+}
+
+// An advertiser doesn't compete with itself.
+pub fn Issue.advertisers_compete(self, first: Str, second: Str) -> Bool {
   first != second and @competitors.any(group => group.has(first) and group.has(second))
 }
 

@@ -7,7 +7,7 @@ import ./spreads { page_facing, spread_of }
 // One page of an article. Both numbers count from 0.
 pub data ArticlePage { article: Size, part: Size }
 
-pub type Content = cover | article(ArticlePage) | ad(Size) | filler
+pub type Content = cover | article(ArticlePage) | ad(Size) | standby(Size) | filler
 
 // Page n is at index n - 1 of both lists.
 pub type Plan {
@@ -43,6 +43,7 @@ spec fn belongs(issue: Issue, at: Int, content: Content) -> Bool {
       and page.article < issue.articles.size
       and page.part < issue.articles[page.article].pages
     :ad(ad) => at > 0 and ad < issue.ads.size
+    :standby(entry) => at > 0 and entry < issue.standby.size
     :filler => at > 0
   }
 }
@@ -68,16 +69,23 @@ spec fn has_color_where_needed(issue: Issue, is_color: [Bool], pages: [Content])
 spec fn keeps_competitors_apart(issue: Issue, pages: [Content]) -> Bool {
   every i in 0..pages.size {
     every j in 0..pages.size {
-      if spread_of(i + 1) == spread_of(j + 1)
-          and pages[i] is :ad(a)
-          and pages[j] is :ad(b)
-          and issue.ads.get(a) is some(first)
-          and issue.ads.get(b) is some(second) {
-        first.advertiser == second.advertiser or every group in issue.competitors {
-          not (group.has(first.advertiser) and group.has(second.advertiser))
-        }
-      }
+      if spread_of(i + 1) == spread_of(j + 1) { not are_rivals(issue, pages[i], pages[j]) }
     }
+  }
+}
+
+spec fn are_rivals(issue: Issue, content: Content, other: Content) -> Bool {
+  advertiser_of(issue, content) is some(first)
+    and advertiser_of(issue, other) is some(second)
+    and first != second
+    and any group in issue.competitors { group.has(first) and group.has(second) }
+}
+
+spec fn advertiser_of(issue: Issue, content: Content) -> Str? {
+  match content {
+    :ad(ad) if ad < issue.ads.size => issue.ads[ad].advertiser
+    :standby(entry) if entry < issue.standby.size => issue.standby[entry]
+    else => none
   }
 }
 
@@ -130,6 +138,7 @@ fn check_accounted_for(issue: Issue, pages: [Content]) {
       :article(page) =>
         issue.articles.get(page.article) is some(article) and page.part < article.pages
       :ad(ad) => ad < issue.ads.size
+      :standby(entry) => entry < issue.standby.size
       :cover | :filler => true
     }
 
@@ -169,16 +178,32 @@ fn check_ads(issue: Issue, is_color: [Bool], pages: [Content]) {
     if content is :ad(ad) { ad < issue.ads.size }
   }
 
+  require every content in pages {
+    if content is :standby(entry) { entry < issue.standby.size }
+  }
+
   claim succeeds
     == (has_color_where_needed(issue, is_color, pages) and keeps_competitors_apart(issue, pages))
 
   for at, content in pages {
-    :ad(ad) = content else continue
-    if issue.ads[ad].color and not is_color[at] { fail BrokenRule.no_color }
-    across = page_facing(at + 1, pages.size) else continue
-    if pages[across - 1] is :ad(other) and issue.are_competitors(ad, other) {
-      fail BrokenRule.competitors
-    }
+    if content is :ad(ad) and issue.ads[ad].color and not is_color[at] { fail BrokenRule.no_color }
+    if faces_competitor(issue, pages, at + 1, content) { fail BrokenRule.competitors }
+  }
+}
+
+// True if `content`, on this page, would be an advertisement that's opposite a competitor's.
+pub fn faces_competitor(issue: Issue, pages: [Content], page: Int, content: Content) -> Bool {
+  advertiser = content.advertiser(issue) else return false
+  across = page_facing(page, pages.size) else return false
+  other = pages[across - 1].advertiser(issue) else return false
+  issue.advertisers_compete(advertiser, other)
+}
+
+fn Content.advertiser(self, issue: Issue) -> Str? {
+  match self {
+    :ad(ad) => issue.ads[ad].advertiser
+    :standby(entry) => issue.standby[entry]
+    :cover | :article(_) | :filler => none
   }
 }
 

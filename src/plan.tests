@@ -14,6 +14,7 @@ fn check(pages: [Content]) -> Plan {
       Ad { advertiser: "Tavor" },
       Ad { advertiser: "Museum", color: true },
     ],
+    standby: ["Tavor", "Carmel"],
     competitors: [["Tavor", "Carmel"]],
   }
 
@@ -61,6 +62,23 @@ test "a color advertisement on a black-and-white page is refused" {
 test "an advertiser may face itself, but not its competitor" {
   _ = check([:cover, :ad(0), :ad(2), long_1, long_2, short, :filler, :filler])
   expect check(with_swap(2, 4)) fails BrokenRule.competitors
+}
+
+test "a standby advertisement that's repeated, unknown or on the front cover is refused" {
+  var pages = with_page(7, :standby(0))
+  _ = check(pages)
+  pages[7] = :standby(each(0, 2))
+  expect check(pages) fails BrokenRule.unaccounted
+  expect check(with_page(1, :standby(0))) fails BrokenRule.unaccounted
+}
+
+test "a standby advertisement may face its own advertiser, but no competitor of either sort" {
+  rest: List<Content> = [long_1, long_2, short, :filler, :filler]
+  _ = check([Content.cover, :ad(0), :standby(0)] + rest)
+
+  tavor: Content = each(:ad(0), :standby(0))
+  expect check([Content.cover, tavor, :standby(1)] + rest) fails BrokenRule.competitors
+  expect check([Content.cover, :standby(1), tavor] + rest) fails BrokenRule.competitors
 }
 
 test "being in two groups doesn't make the rest of those groups competitors" {

@@ -259,6 +259,6 @@ fn holds_up(problem: Problem, hoped: Draft, ad: Size, placement: Placement) -> B
   match hoped.pages[across - 1] {
     :ad(other) => placement.faces is none and not problem.rivals[ad][other]
     :article(shown) => not (placement.faces is some(anchor) and problem.run[anchor.index] != shown)
-    :cover | :filler => placement.faces is none
+    :cover | :standby(_) | :filler => placement.faces is none
   }
 }

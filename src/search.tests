@@ -377,6 +377,7 @@ fn layout(articles: [(Int, Int)], contracts: [Position]) -> Text {
       :article(page) => shown.add(titles[page.article])
       :ad(ad) => shown.add_int(ad + 1)
       :cover | :filler => shown.add(".")
+      :standby(_) => panic("the search places no standby advertisement")
     }
   }
 
