@@ -199,17 +199,18 @@ test "a title may be the article's own kind, or a kind that nobody asks to face"
 }
 
 // Returns each plan as the names on its pages from 2 on, and then the lines after its drawing.
-fn plans_in_brief(stdout: Str) -> Text {
-  var brief = "", names = List<Text>(), rows = 0
+fn plans_in_brief(stdout: Str, with_headings: Bool = false) -> Text {
+  var brief = "", headings = List<Text>(), names = List<Text>(), rows = 0
   for line in stdout.replace("\u{2068}", "<").replace("\u{2069}", ">").lines()[2..] {
     if line.contains("│") or line.contains("║") {
       rows += 1
       cells = line.replace("║", "│").split_text("│").map(cell => copy cell.trim())
-      if rows % 2 == 0 {
-        names += cells.filter(cell => not cell.is_empty()).reversed()
-      }
+      edit labels = if rows % 2 == 0 { names } else { headings }
+      labels += cells.filter(cell => not cell.is_empty()).reversed()
     } else if not (line.is_empty() or line.contains("─") or line.contains("═")) {
+      if with_headings and not headings.is_empty() { brief.add(headings[1..].join(" | ") + "\n") }
       if not names.is_empty() { brief.add(names[1..].join(", ") + "\n") }
+      headings.clear()
       names.clear()
       brief.add("{line}\n")
     }
@@ -465,6 +466,227 @@ test "any other mistake comes before an unmet requirement" with scenarios {
       "ads": [{"advertiser": "Bank Tavor"}], "competitors": [["Bank Tavor"]]}
     `
   expect_refusal(source, "competitor group 1 needs at least two different advertisers")
+}
+
+fn expect_with_headings(source: Str, brief: Str) {
+  with_issue(source, () => {
+    result = run_command("issue.json")
+    expect result.exit_code == 0 and result.stderr == ""
+    expect plans_in_brief(result.stdout, with_headings: true) == "{brief}\n"
+  })
+}
+
+test "standby advertisements take the lowest filler pages, in order" with scenarios {
+  source = `
+    {"title": "Spring", "sheets": [{"pages": 8}],
+      "articles": [{"title": "White City", "pages": 3, "starts": 3}],
+      "ads": [{"advertiser": "Cafe Dekel"}], "standby": ["Subscribe Now", "Alon Books"]}
+    `
+  brief = """
+    THE OLD PLAN: first gaps
+    AD 1 | 1/3 article | 2/3 article | 3/3 article | STANDBY 1 | STANDBY 2 | (filler)
+    Cafe Dekel, White City, White City, White City, Subscribe Now, Alon Books
+    Advertisements left out: none
+    Standby advertisements unused: none
+    Contracted positions unmet: none
+    Preferences unmet: none
+    THE NEW PLAN: promised positions
+    AD 1 | 1/3 article | 2/3 article | 3/3 article | STANDBY 1 | STANDBY 2 | (filler)
+    Cafe Dekel, White City, White City, White City, Subscribe Now, Alon Books
+    Advertisements left out: none
+    Standby advertisements unused: none
+    Contracted positions unmet: none
+    Preferences unmet: none
+    Articles shifted: none
+    No plan with this running order does better by the advertisers.
+    """
+  expect_with_headings(source, brief)
+}
+
+test "standby may take a color cover, and one that's unused is listed" with scenarios {
+  source = `
+    {"title": "Spring", "sheets": [{"pages": 4, "color": "both"}],
+      "articles": [{"title": "Contents", "pages": 1, "starts": 3, "required": [{"page": 3}]}],
+      "ads": [{"advertiser": "Bank Tavor", "color": true, "contracted": ["back_cover"]}],
+      "standby": ["Subscribe Now", "Alon Books"]}
+    `
+  brief = """
+    THE OLD PLAN: first gaps
+    AD 1, color | 1/1 article | STANDBY 1
+    Bank Tavor, Contents, Subscribe Now
+    Advertisements left out: none
+    Standby advertisements unused: 1
+      Standby 2 (Alon Books)
+    Contracted positions unmet: 1
+      Ad 1 (Bank Tavor) wanted the back cover, but is on page 2
+    Article preferences unmet: none
+    Preferences unmet: none
+    THE NEW PLAN: promised positions
+    STANDBY 1 | 1/1 article | AD 1, color
+    Subscribe Now, Contents, Bank Tavor
+    Advertisements left out: none
+    Standby advertisements unused: 1
+      Standby 2 (Alon Books)
+    Contracted positions unmet: none
+    Article preferences unmet: none
+    Preferences unmet: none
+    Articles shifted: none
+    No plan with this running order and these requirements does better.
+    """
+  expect_with_headings(source, brief)
+}
+
+test "a standby advertisement doesn't stand in for a booked one" with scenarios {
+  source = `
+    {"title": "Spring", "sheets": [{"pages": 4}],
+      "articles": [{"title": "White City", "pages": 2}],
+      "ads": [{"advertiser": "Design Museum", "color": true, "contracted": ["back_cover"]}],
+      "standby": ["Design Museum"]}
+    `
+  brief = """
+    THE OLD PLAN: first gaps
+    1/2 article | 2/2 article | STANDBY 1
+    White City, White City, Design Museum
+    Advertisements left out: 1
+      Ad 1 (Design Museum)
+    Standby advertisements unused: none
+    Contracted positions unmet: 1
+      Ad 1 (Design Museum) wanted the back cover, but has no page
+    Preferences unmet: none
+    THE NEW PLAN: promised positions
+    1/2 article | 2/2 article | STANDBY 1
+    White City, White City, Design Museum
+    Advertisements left out: 1
+      Ad 1 (Design Museum)
+    Standby advertisements unused: none
+    Contracted positions unmet: 1
+      Ad 1 (Design Museum) wanted the back cover, but has no page
+    Preferences unmet: none
+    Articles shifted: none
+    No plan with this running order does better by the advertisers.
+    """
+  expect_with_headings(source, brief)
+}
+
+test "a standby name is shown like any advertiser's" with scenarios {
+  source = `
+    {"title": "Spring", "sheets": [{"pages": 8}],
+      "articles": [{"title": "White City", "pages": 3, "starts": 3}],
+      "ads": [{"advertiser": "Alon Books"}],
+      "standby": ["ALON  books", "קרן הספר", "קֶרֶן הספר", "קרן הספר", "alon books"]}
+    `
+  brief = """
+    THE OLD PLAN: first gaps
+    AD 1 | 1/3 article | 2/3 article | 3/3 article | STANDBY 1 | STANDBY 2 | STANDBY 3
+    Alon Books, White City, White City, White City, Alon Books, <קרן הספר>, <קרן הספר>
+    Advertisements left out: none
+    Standby advertisements unused: 2
+      Standby 4 (<קרן הספר>)
+      Standby 5 (Alon Books)
+    Contracted positions unmet: none
+    Preferences unmet: none
+    THE NEW PLAN: promised positions
+    AD 1 | 1/3 article | 2/3 article | 3/3 article | STANDBY 1 | STANDBY 2 | STANDBY 3
+    Alon Books, White City, White City, White City, Alon Books, <קרן הספר>, <קרן הספר>
+    Advertisements left out: none
+    Standby advertisements unused: 2
+      Standby 4 (<קרן הספר>)
+      Standby 5 (Alon Books)
+    Contracted positions unmet: none
+    Preferences unmet: none
+    Articles shifted: none
+    No plan with this running order does better by the advertisers.
+    """
+  expect_with_headings(source, brief)
+}
+
+test "a standby advertisement may take filler inside an article" with scenarios {
+  source = `
+    {"title": "Spring", "sheets": [{"pages": 8, "color": "inner"}],
+      "articles": [{"title": "Desert Light", "pages": 4, "preferred": ["color"]}],
+      "ads": [{"advertiser": "Cafe Dekel", "contracted": ["back_cover"]}],
+      "standby": ["Subscribe Now"]}
+    `
+  brief = """
+    THE OLD PLAN: first gaps
+    1/4 article | 2/4 article | 3/4 article | 4/4 article | AD 1 | STANDBY 1 | (filler)
+    Desert Light, Desert Light, Desert Light, Desert Light, Cafe Dekel, Subscribe Now
+    Advertisements left out: none
+    Standby advertisements unused: none
+    Contracted positions unmet: 1
+      Ad 1 (Cafe Dekel) wanted the back cover, but is on page 6
+    Article preferences unmet: 1
+      Desert Light wanted to be in color, but is on 2-5
+    Preferences unmet: none
+    THE NEW PLAN: promised positions
+    1/4 article | 2/4 article | STANDBY 1 | (filler) | 3/4 article | 4/4 article | AD 1
+    Desert Light, Desert Light, Subscribe Now, Desert Light, Desert Light, Cafe Dekel
+    Advertisements left out: none
+    Standby advertisements unused: none
+    Contracted positions unmet: none
+    Article preferences unmet: none
+    Preferences unmet: none
+    Articles shifted: 1
+      Desert Light: from 2-5 to 2-3, 6-7
+    No plan with this running order and these requirements does better.
+    """
+  expect_with_headings(source, brief)
+}
+
+test "a bank on standby doesn't face its competitor, however it's pointed" with scenarios {
+  source = `
+    {"title": "Spring", "sheets": [{"pages": 4}],
+      "ads": [{"advertiser": "Carmel", "contracted": ["back_cover"]}],
+      "standby": ["תבור", "תָּבוֹר"], "competitors": [["Carmel", "תָבור"]]}
+    `
+  brief = """
+    THE OLD PLAN: first gaps
+    AD 1 | (filler) | STANDBY 1
+    Carmel, <תבור>
+    Advertisements left out: none
+    Standby advertisements unused: 1
+      Standby 2 (<תבור>)
+    Contracted positions unmet: 1
+      Ad 1 (Carmel) wanted the back cover, but is on page 2
+    Preferences unmet: none
+    THE NEW PLAN: promised positions
+    STANDBY 1 | STANDBY 2 | AD 1
+    <תבור>, <תבור>, Carmel
+    Advertisements left out: none
+    Standby advertisements unused: none
+    Contracted positions unmet: none
+    Preferences unmet: none
+    Articles shifted: none
+    No plan with this running order does better by the advertisers.
+    """
+  expect_with_headings(source, brief)
+}
+
+test "an empty standby list adds nothing to the output" with scenarios {
+  source = `
+    {"title": "Spring", "sheets": [{"pages": 4}],
+      "articles": [{"title": "White City", "pages": 2}], "ads": [], "standby": []}
+    `
+  drawing = """
+    ┌─────── 3 ───────┐┌─────── 2 ───────┐   ┌─────── 1 ───────┐
+    │ 2/2 article     ││ 1/2 article     │   │ COVER           │
+    │ White City      ││ White City      │   │ Spring          │
+    └─────────────────┘└─────────────────┘   └─────────────────┘
+                                                                ┌─────── 4 ───────┐
+                                                                │ (filler)        │
+                                                                │                 │
+                                                                └─────────────────┘
+    """
+  expect_plans(source, 4, drawing)
+}
+
+test "a blank standby name is refused" with scenarios {
+  source = `
+    {"title": "Spring", "sheets": [{"pages": 4}],
+      "articles": [{"title": "White City", "pages": 2}],
+      "ads": [], "standby": ["Subscribe Now", "  "]}
+    `
+  expect_refusal(source, `"standby[1]": can't be blank`)
 }
 
 test "a missing or mistaken file is refused" with scenarios {

@@ -7,6 +7,7 @@ import ./plan { Plan }
 import ./promises { Promise }
 import ./search { Outcome }
 import ./spreads { page_name, ranges }
+import ./standby
 
 pub fn comparison(old_plan: Plan, outcome: Outcome) -> Text {
   verdict = if outcome.is_finished and old_plan.issue.has_conditions() {
@@ -34,7 +35,7 @@ fn header(plan: Plan) -> Text {
   "{isolated(plan.issue.title)}: {plan.pages.size} pages\nColor pages (in a double border): {listed}\n"
 }
 
-// Draws the plan, and lists all that it leaves unmet.
+// Draws the plan with its standby advertisements, and lists all that it leaves unmet without them.
 fn section(heading: Str, plan: Plan) -> Text {
   unmet = promises.unmet(plan)
   article_preferences: Text = if plan.issue.has_conditions() {
@@ -44,8 +45,17 @@ fn section(heading: Str, plan: Plan) -> Text {
     ""
   }
 
-  "\n{heading}\n\n{drawing.spreads(plan)}\n"
+  filled = standby.place_in(plan)
+  unused_standby: Text = if plan.issue.standby.is_empty() {
+    ""
+  } else {
+    lines = standby.unused(filled).map(entry => standby_name(plan.issue, entry))
+    titled_list("Standby advertisements unused", lines)
+  }
+
+  "\n{heading}\n\n{drawing.spreads(filled)}\n"
     + titled_list("Advertisements left out", unmet.left_out.map(ad => ad_name(plan.issue, ad)))
+    + unused_standby
     + titled_list("Contracted positions unmet", unmet.contracted.map(it => unmet_line(plan, it)))
     + article_preferences
     + titled_list("Preferences unmet", unmet.preferred.map(it => unmet_line(plan, it)))
@@ -103,6 +113,10 @@ fn titled_list(title: Str, items: [Text]) -> Text {
 }
 
 fn ad_name(issue: Issue, ad: Size) -> Text { "Ad {ad + 1} ({isolated(issue.ads[ad].advertiser)})" }
+
+fn standby_name(issue: Issue, entry: Size) -> Text {
+  "Standby {entry + 1} ({isolated(issue.standby[entry])})"
+}
 
 fn unmet_line(plan: Plan, promise: Promise) -> Text {
   outcome: Text = match promises.page_of(plan, promise.ad) {
