@@ -150,7 +150,7 @@ fn Issue.check_competitors(self) {
   }
 }
 
-fn Issue.has_advertiser(self, name: Str) -> Bool {
+fn Issue.has_advertiser(self, name: Name) -> Bool {
   @ads.any(ad => ad.advertiser == name) or @standby.has(name)
 }
 
@@ -252,7 +252,7 @@ pub fn Issue.are_competitors(self, ad: Size, other: Size) -> Bool {
 }
 
 // An advertiser doesn't compete with itself.
-pub fn Issue.advertisers_compete(self, first: Str, second: Str) -> Bool {
+pub fn Issue.advertisers_compete(self, first: Name, second: Name) -> Bool {
   first != second and @competitors.any(group => group.has(first) and group.has(second))
 }
 

@@ -3,6 +3,7 @@
 import ./conditions { is_met, meets }
 import ./issue { Issue }
 import ./spreads { page_facing, spread_of }
+import ./names
 
 // One page of an article. Both numbers count from 0.
 pub data ArticlePage { article: Size, part: Size }
@@ -81,7 +82,7 @@ spec fn are_rivals(issue: Issue, content: Content, other: Content) -> Bool {
     and any group in issue.competitors { group.has(first) and group.has(second) }
 }
 
-spec fn advertiser_of(issue: Issue, content: Content) -> Str? {
+spec fn advertiser_of(issue: Issue, content: Content) -> names.Name? {
   match content {
     :ad(ad) if ad < issue.ads.size => issue.ads[ad].advertiser
     :standby(entry) if entry < issue.standby.size => issue.standby[entry]
@@ -199,7 +200,7 @@ pub fn faces_competitor(issue: Issue, pages: [Content], page: Int, content: Cont
   issue.advertisers_compete(advertiser, other)
 }
 
-fn Content.advertiser(self, issue: Issue) -> Str? {
+fn Content.advertiser(self, issue: Issue) -> read names.Name? {
   match self {
     :ad(ad) => issue.ads[ad].advertiser
     :standby(entry) => issue.standby[entry]
