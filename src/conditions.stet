@@ -2,6 +2,7 @@
 import ./issue { Condition, Issue, Mistake, has_no_repeats }
 import ./plan { ArticlePage, Content, Plan }
 import ./spreads { is_right_page, page_name, ranges, spread_of }
+import ./standby { only_fills }
 
 // Page n is at index n - 1 of both lists.
 pub spec fn meets(is_color: [Bool], pages: [Content], article: Int, condition: Condition) -> Bool {
@@ -122,6 +123,19 @@ pub fn unmet_preferences(plan: Plan) -> List<Preference> {
   }
 
   found
+}
+
+// What's unmet is listed before the standby advertisements are placed, and is still true after.
+pub proof fn standby_changes_no_condition(
+  filled: Plan,
+  plan: Plan,
+  article: Size,
+  condition: Condition,
+) {
+  require only_fills(filled, plan)
+
+  claim meets(filled.is_color, filled.pages, article, condition)
+    == meets(plan.is_color, plan.pages, article, condition)
 }
 
 // The old plan moves no article, so the pencilled pages have to meet every requirement.

@@ -3,7 +3,7 @@
 import ./conditions { is_met, meets }
 import ./issue { Issue }
 import ./spreads { page_facing, spread_of }
-import ./names
+import ./names { Name }
 
 // One page of an article. Both numbers count from 0.
 pub data ArticlePage { article: Size, part: Size }
@@ -75,14 +75,14 @@ spec fn keeps_competitors_apart(issue: Issue, pages: [Content]) -> Bool {
   }
 }
 
-spec fn are_rivals(issue: Issue, content: Content, other: Content) -> Bool {
+pub spec fn are_rivals(issue: Issue, content: Content, other: Content) -> Bool {
   advertiser_of(issue, content) is some(first)
     and advertiser_of(issue, other) is some(second)
     and first != second
     and any group in issue.competitors { group.has(first) and group.has(second) }
 }
 
-spec fn advertiser_of(issue: Issue, content: Content) -> names.Name? {
+spec fn advertiser_of(issue: Issue, content: Content) -> Name? {
   match content {
     :ad(ad) if ad < issue.ads.size => issue.ads[ad].advertiser
     :standby(entry) if entry < issue.standby.size => issue.standby[entry]
@@ -200,7 +200,7 @@ pub fn faces_competitor(issue: Issue, pages: [Content], page: Int, content: Cont
   issue.advertisers_compete(advertiser, other)
 }
 
-fn Content.advertiser(self, issue: Issue) -> read names.Name? {
+fn Content.advertiser(self, issue: Issue) -> read Name? {
   match self {
     :ad(ad) => issue.ads[ad].advertiser
     :standby(entry) => issue.standby[entry]

@@ -4,6 +4,7 @@ import ./issue { Ad, Issue, Position, has_no_repeats }
 import ./names { Name }
 import ./plan { Plan }
 import ./spreads { is_right_page, page_facing, spread_of }
+import ./standby { only_fills }
 
 // `ad` is an index into the issue's advertisements.
 pub data Promise { ad: Size, position: Position }
@@ -179,6 +180,14 @@ pub fn unmet(plan: Plan) -> Unmet {
   }
 
   found
+}
+
+// What's unmet is listed before the standby advertisements are placed, and is still true after.
+pub proof fn standby_changes_no_promise(filled: Plan, plan: Plan, ad: Size, position: Position) {
+  require only_fills(filled, plan)
+
+  claim filled.pages.has(:ad(ad)) == plan.pages.has(:ad(ad))
+  claim is_honored(filled, ad, position) == is_honored(plan, ad, position)
 }
 
 // A promise to face a kind that the issue has is only called honored opposite that kind.
