@@ -2,7 +2,8 @@
 """Plans a fully booked issue of 196 pages with the built program, and checks what it draws.
 
 The pages are read back from the drawing, so this judges them as the production desk would. The issue
-is then planned again, with conditions on half of its articles.
+is then planned again, with conditions on half of its articles, and last with half of its advertisements
+canceled and more on standby than it has room for.
 """
 import json
 import os
@@ -123,3 +124,32 @@ for tries in ("300", "5000"):
         assert re.findall(r"(Piece \d+) wanted to (?:be in|be|open on a) (.*), but", text) == unmet
         scores.append((*check(text), len(unmet)))
     assert scores[1] < scores[0], scores
+
+
+def half_booked(standby):
+    """Returns the text of each plan."""
+    with open("conditions.json") as full:
+        issue = {**json.load(full), "ads": ads[: ADS // 2], "standby": standby}
+    issue["competitors"] = [[f"Firm {n}" for n in range(trade, ADS // 2, 2)] for trade in (0, 1)]
+    with open("standby.json", "w") as file:
+        json.dump(issue, file)
+    command = [os.environ["PROGRAM"], "--tries", "300", "standby.json"]
+    return subprocess.check_output(command, encoding="utf-8").split("THE NEW PLAN")
+
+
+firms = [rng.randrange(ADS // 2) for _ in range(1000)]
+for bare, text in zip(half_booked([]), half_booked([f"FIRM {firm}" for firm in firms])):
+    pages, unused = dict(enumerate(read_drawing(bare), start=1)), []
+    for number, firm in enumerate(firms, start=1):
+        rivals = [f"Firm {n}" for n in range(firm % 2, ADS // 2, 2) if n != firm]
+        barred = [page ^ 1 for page in pages if pages[page][2] in rivals]
+        free = [page for page in pages if pages[page][1] == "(filler)" and page not in barred]
+        if free:
+            pages[free[0]] = (pages[free[0]][0], f"STANDBY {number}", f"Firm {firm}")
+        else:
+            unused.append(f"  Standby {number} (Firm {firm})\n")
+    assert read_drawing(text) == list(pages.values())
+
+    listed = f"Standby advertisements unused: {len(unused)}\n" + "".join(unused)
+    before, after = (plan.split("Advertisements left out")[1] for plan in (bare, text))
+    assert after == before.replace("Contracted positions", listed + "Contracted positions")
