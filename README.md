@@ -55,6 +55,7 @@ command or the file, and with 1 if planning or printing fails.
         {"advertiser": "Bank Tavor", "color": true, "contracted": ["back_cover"]},
         {"advertiser": "Bank Carmel", "preferred": [{"facing": "review"}]}
       ],
+      "standby": ["Subscribe Now", "Alon Books"],
       "competitors": [["Bank Tavor", "Bank Carmel"]]
     }
 
@@ -72,8 +73,11 @@ command or the file, and with 1 if planning or printing fails.
   `front_half`, `left_page`, `right_page`, `{"page": 7}`, and `{"facing": "review"}`, which takes an
   article's kind or its title. It's refused if it's one article's kind and also the title of another
   that isn't of that kind, as with an editorial titled "Review" in an issue that has reviews.
-- **Competitors** are groups of advertisers who must not share a spread. A group is refused unless it
-  has two different advertisers, once spellings are matched. It may repeat a name.
+- **Standby** names the advertiser of each black-and-white page that may replace filler. Once a plan is
+  otherwise finished, each entry in turn takes the lowest filler page that doesn't face a competitor.
+  Each plan lists those that got no page as unused, which makes it no worse.
+- **Competitors** are groups of advertisers, booked or on standby, who must not share a spread. A group
+  is refused unless it has two different advertisers, once spellings are matched. It may repeat a name.
 
 Advertisers, titles and kinds match whatever their case, extra spaces, invisible marks, style of quotes
 and dashes, or Hebrew points and cantillation marks. But an advertiser that's spelled with different
@@ -83,12 +87,12 @@ that's only written when the name has no points.
 ## What's proved, checked and tested
 **Checked on every run.** Both plans go through a check before they're printed. It's proved that no
 plan can skip the check, and that a plan passes exactly when it keeps these rules:
-- Every page holds the cover, a page of an article, an advertisement or filler. Each page of each
-  article is there exactly once, and no advertisement is there twice.
+- Every page holds the cover, a page of an article, a booked or standby advertisement, or filler. Each
+  page of each article is there exactly once, and no advertisement is there twice.
 - The articles' pages are in reading order.
 - A color advertisement is on a page that the old module named as a color page.
-- Competitors don't share a spread. Telling that two spellings, pointed or not, are one advertiser is
-  only tested.
+- Competitors, booked or on standby, don't share a spread. Telling that two spellings, pointed or not,
+  are one advertiser is only tested.
 - Every article's required conditions are met.
 
 Each run also checks that the new plan is no worse than the old one. It's proved that this check
@@ -96,19 +100,23 @@ compares the true numbers of advertisements left out, then of contracts unmet, t
 preferences unmet, and then of advertisers' preferences unmet.
 
 **Proved.** These proofs begin with the issue as it was read, and end at the lists and the verdict.
-That reading loses no promise or condition, matching names, and putting the results into words, are
-only tested.
+That reading loses no promise, condition or standby entry, matching names, and putting the results into
+words, are only tested.
 - A plan's lists of what's unmet have each contracted or preferred position exactly when the plan
-  doesn't honor it, and each advertisement exactly when it has no page. They have nothing else, and
-  for an issue that was read from a file, nothing twice.
+  doesn't honor it, and each booked advertisement exactly when it has no page. They have nothing else,
+  and for an issue that was read from a file, nothing twice.
 - The list of article preferences unmet has each one exactly when the plan doesn't meet it. It too has
   nothing else, and for an issue that was read from a file, nothing twice.
+- Placing the standby advertisements changes no page but filler. It doesn't change which booked
+  advertisements have a page, or which promises and conditions are met.
+- No standby entry passes over a filler page, unless a competitor was already opposite it. Each is
+  listed as unused, once and in order, exactly when it has no page.
 - The list of shifted articles has an article exactly when any of its pages has moved.
 - The last line says that no plan is better exactly when nothing is unmet, or the full search says
   that it finished. One of the short searches can't cause that. That the full search really
   considers every plan is only tested.
 - In an accepted file, every group of competitors has two different advertisers, and each of its names
-  has an advertisement.
+  has an advertisement, booked or standby.
 - For an accepted file, a promise to face a kind of article that the issue has is listed as unmet
   unless the advertisement is opposite an article of that kind.
 
@@ -117,7 +125,8 @@ The compiler also checks that the search reads no clock, file or fresh random nu
 **Only tested.**
 - The color map, against a model that folds and nests the sheets, and the old plan, against filling
   the gaps by hand.
-- That the old module and the search produce plans that pass the check.
+- That the old module, the search and placing the standby advertisements give plans that pass the check.
+- That the old module and the search make the same plans with a standby list as without one.
 - That a finished search has the best plan. It's compared with every possible plan for issues of 8 and
   12 pages, and with an exact model for up to 48 pages and ten advertisements. Those issues have
   overlapping groups of competitors, and some of the searches are cut short at each of their stages.
