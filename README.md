@@ -85,40 +85,42 @@ letters is another advertiser, who may face a competitor with no warning. That i
 that's only written when the name has no points.
 
 ## What's proved, checked and tested
+The checks and proofs below begin after the file is read, and end before anything is printed. So three
+things that they all rely on are only tested:
+- That reading loses nothing from the file, such as a promise, a competitor or an advertisement's color.
+- Telling that two spellings are one name. If that goes wrong, competitors can share a spread with no
+  warning. REVIEWS.md has such cases.
+- That the drawings, the lists and the last line show what was worked out, each for the right plan.
+
 **Checked on every run.** Both plans go through a check before they're printed. It's proved that no
 plan can skip the check, and that a plan passes exactly when it keeps these rules:
 - Every page holds the cover, a page of an article, a booked or standby advertisement, or filler. Each
   page of each article is there exactly once, and no advertisement is there twice.
 - The articles' pages are in reading order.
 - A color advertisement is on a page that the old module named as a color page.
-- Competitors, booked or on standby, don't share a spread. Telling that two spellings, pointed or not,
-  are one advertiser is only tested.
+- Competitors, booked or on standby, don't share a spread.
 - Every article's required conditions are met.
 
 Each run also checks that the new plan is no worse than the old one. It's proved that this check
 compares the true numbers of advertisements left out, then of contracts unmet, then of article
 preferences unmet, and then of advertisers' preferences unmet.
 
-**Proved.** These proofs begin with the issue as it was read, and end at the lists and the verdict.
-That reading loses no promise, condition or standby entry, matching names, and putting the results into
-words, are only tested.
-- A plan's lists of what's unmet have each contracted or preferred position exactly when the plan
-  doesn't honor it, and each booked advertisement exactly when it has no page. They have nothing else,
-  and for an issue that was read from a file, nothing twice.
-- The list of article preferences unmet has each one exactly when the plan doesn't meet it. It too has
-  nothing else, and for an issue that was read from a file, nothing twice.
+**Proved.**
+- A contract, an advertiser's preference or an article's preference is listed as unmet exactly when the
+  plan doesn't meet it. A booked advertisement is listed as left out exactly when it has no page. None
+  of those lists has anything else, or anything twice.
 - Placing the standby advertisements changes no page but filler. It doesn't change which booked
   advertisements have a page, or which promises and conditions are met.
 - No standby entry passes over a filler page, unless a competitor was already opposite it. Each is
   listed as unused, once and in order, exactly when it has no page.
 - The list of shifted articles has an article exactly when any of its pages has moved.
-- The last line says that no plan is better exactly when nothing is unmet, or the full search says
-  that it finished. One of the short searches can't cause that. That the full search really
-  considers every plan is only tested.
+- The last line says that no plan does better in just two cases: nothing is left out or unmet, or the
+  search reports that it has ruled out every better plan. That the search is right about that is only
+  tested.
 - In an accepted file, every group of competitors has two different advertisers, and each of its names
   has an advertisement, booked or standby.
-- For an accepted file, a promise to face a kind of article that the issue has is listed as unmet
-  unless the advertisement is opposite an article of that kind.
+- A promise to face a kind of article, such as a review, is listed as unmet unless the advertisement is
+  opposite one. The exception is an issue with no article of that kind, where one titled "Review" counts.
 
 The compiler also checks that the search reads no clock, file or fresh random number.
 
@@ -140,5 +142,5 @@ The compiler also checks that the search reads no clock, file or fresh random nu
 - That closing up articles makes no plan worse, and that no plan with the advertisements in the same
   order has fewer pages inside articles. Beyond that, keeping them in one piece and shifting them
   little are best efforts.
-- Reading the file, matching up spellings of a name, which mistake is reported, the drawing, the
-  wording of the lists, the isolate marks around right-to-left names, and the exit codes.
+- That a sound file is accepted, which mistake is reported in a faulty one, the isolate marks around
+  right-to-left names, and the exit codes.
