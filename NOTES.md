@@ -1,12 +1,7 @@
 # Notes
 
 ## Open questions
-- The ticket gives each standby advertisement "the lowest-numbered filler page that's left", but that
-  page may face a competitor, which SPEC.md and rule 4 forbid. The rule is kept: the entry takes the
-  lowest filler page that faces no competitor, or else is unused, even though filler remains. Is that
-  what the desk wants?
-- A group of competitors may name an advertiser who is only on standby, since there's no other way to
-  keep that one from a rival. Should every competitor still need a booked advertisement?
+None.
 
 ## Rules that must always hold
 1. Every page is accounted for: it holds the front cover, one page of an article, one advertisement
