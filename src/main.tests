@@ -689,6 +689,60 @@ test "a blank standby name is refused" with scenarios {
   expect_refusal(source, `"standby[1]": can't be blank`)
 }
 
+test "a cafe doesn't face its competitor because of the style of its quotes" with scenarios {
+  source = `
+    {"title": "Spring", "sheets": [{"pages": 4}],
+      "ads": [{"advertiser": "Rimon"}, {"advertiser": "Cafe «Dekel»", "preferred": ["left_page"]},
+        {"advertiser": "Cafe “Dekel”"}],
+      "competitors": [["Rimon", "Cafe “Dekel”"]]}
+    `
+  brief = """
+    THE OLD PLAN: first gaps
+    AD 1 | (filler) | AD 2
+    Rimon, Cafe «Dekel»
+    Advertisements left out: 1
+      Ad 3 (Cafe «Dekel»)
+    Contracted positions unmet: none
+    Preferences unmet: 1
+      Ad 2 (Cafe «Dekel») wanted a left page, but is on page 4
+    THE NEW PLAN: promised positions
+    AD 3 | AD 2 | AD 1
+    Cafe «Dekel», Cafe «Dekel», Rimon
+    Advertisements left out: none
+    Contracted positions unmet: none
+    Preferences unmet: none
+    Articles shifted: none
+    No plan with this running order does better by the advertisers.
+    """
+  expect_with_headings(source, brief)
+}
+
+test "a title is faced whatever the style of its quotes" with scenarios {
+  source = `
+    {"title": "Spring", "sheets": [{"pages": 4}],
+      "articles": [{"title": "On « Ulysses »", "kind": "essay", "pages": 1}],
+      "ads": [{"advertiser": "Alon Books", "contracted": [{"facing": "On “Ulysses”"}],
+        "preferred": [{"facing": "On ‘Ulysses’"}, {"facing": "On ‹Ulysses›"}]}]}
+    `
+  brief = """
+    THE OLD PLAN: first gaps
+    1/1 essay | AD 1 | (filler)
+    On « Ulysses », Alon Books
+    Advertisements left out: none
+    Contracted positions unmet: none
+    Preferences unmet: none
+    THE NEW PLAN: promised positions
+    1/1 essay | AD 1 | (filler)
+    On « Ulysses », Alon Books
+    Advertisements left out: none
+    Contracted positions unmet: none
+    Preferences unmet: none
+    Articles shifted: none
+    No plan with this running order does better by the advertisers.
+    """
+  expect_with_headings(source, brief)
+}
+
 test "a missing or mistaken file is refused" with scenarios {
   with_issue(`{"title": "Winter", "sheets": [{"pages": 6}]}`, () => {
     expect run_command("x")
