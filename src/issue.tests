@@ -1,4 +1,5 @@
-import ./samples
+import random { Rng }
+import ./samples { run_of }
 
 const winter: Str = embed "../examples/winter.json"
 
@@ -70,8 +71,8 @@ test "competitors may be only on standby, and a group still needs two who have a
 
 // Each row has the ways that keyboards and word processors write one mark, as JSON has them.
 const marks: List<List<Text>> = [
-  [`'`, `\u05f3`, `\u2018`, `\u2019`, `\u02bc`, `\u2032`, `\u00b4`, `\u0060`],
-  [`\"`, `\u05f4`, `\u201c`, `\u201d`, `\u201e`, `\u2033`, `''`, `\u05f3\u05f3`],
+  [`'`, `\u05f3`, `\u2018`, `\u2019`, `\u02bc`, `\u2032`, `\u00b4`, `\u0060`]
+    + [`\"`, `\u05f4`, `\u201c`, `\u201d`, `\u201e`, `\u2033`, `''`, `\u05f3\u05f3`],
   [`-`, `\u05be`, `\u2010`, `\u2011`, `\u2013`, `\u2014`, `\u2212`],
   [` `, `  `, `\u00a0`, `\t`, ` \u200f`],
   ["", `\u200e`, `\u00ad`],
@@ -93,6 +94,61 @@ test "two names are one exactly when they have the same marks, however those are
       expect issue.ads[0].contracted.has(:facing(issue.articles[0].title)) == (mark == other_mark)
     }
   }
+}
+
+// What a name has before, between or after its words.
+type Mark = no_mark | quote | space | period
+
+// Returns any of the ways to type the mark.
+fn any_typing(edit rng: Rng, mark: Mark) -> Text {
+  spaces = " \u{a0}\u{202f}\t".char_list()
+  match mark {
+    :no_mark => ""
+    :quote => {
+      beside = if rng.chance(0.5) { spaces } else { spaces + ['\'', '»'] }
+      run_of(edit rng, beside, 0)
+        + run_of(edit rng, samples.quotes(), 1)
+        + run_of(edit rng, beside, 0)
+    }
+    :space => run_of(edit rng, spaces, 1)
+    :period => "."
+  }
+}
+
+fn any_spelling(edit rng: Rng, around_words: [Mark]) -> Name {
+  typed = around_words.map(mark => any_typing(edit rng, mark))
+  "{typed[0]}Cafe{typed[1]}דקל{typed[2]}"
+}
+
+test "names with the same marks match wherever they're used, and no others do" (seed: u32) {
+  var rng = random.new(seed)
+  ends: List<Mark> = [:no_mark, :quote, :period]
+  meant: List<Mark> = [ends[rng.below(3)], each(Mark.all), ends[rng.below(3)]]
+  var other_meant = copy meant
+  changed = rng.below(3)
+  other_meant[changed] = if changed == 1 { Mark.all[rng.below(4)] } else { ends[rng.below(3)] }
+
+  (first, other) = (any_spelling(edit rng, meant), any_spelling(edit rng, other_meant))
+  issue = Issue.read(json.encode(Issue {
+    title: "T",
+    sheets: [Sheet { pages: 8 }],
+    articles: [Article { title: first, kind: other, pages: 1 }],
+    ads: [
+      Ad { advertiser: "Rival", contracted: [:facing(other)], preferred: [:facing(other)] },
+      Ad { advertiser: first },
+      Ad { advertiser: other },
+    ],
+    standby: [other],
+    competitors: [["Rival", any_spelling(edit rng, meant)]],
+  }))
+
+  (shown, is_same) = (names.cleaned(first), meant == other_meant)
+  expect issue.ads[1].advertiser == shown and issue.articles[0].title == shown
+  expect issue.are_competitors(0, 1) and issue.are_competitors(0, 2) == is_same
+  expect issue.advertisers_compete("Rival", issue.standby[0]) == is_same
+  expect (issue.articles[0].kind == shown) == is_same
+  expect issue.ads[0].contracted.has(:facing(shown)) == is_same
+  expect issue.ads[0].preferred.has(:facing(shown)) == is_same
 }
 
 test "pointing changes neither who competes nor which article is to be faced" (seed: u32) {

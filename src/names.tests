@@ -1,4 +1,4 @@
-import ./samples { characters, hebrew_points }
+import ./samples { characters, hebrew_points, quotes }
 
 // Returns every letter of the scripts that have these names.
 fn letters(scripts: Str) -> List<Char> {
@@ -32,6 +32,7 @@ const bare_letters = "יײששששאאאבגדהוזטיךכלמנסףפצקרש
 
 fn bare(char: Char) -> Text {
   if hebrew_points().has(char) { return "" }
+  if char == '\u{5f4}' { return "\u{5f3}" }  // Gershayim match a geresh.
   at = pointed_letters.char_list().find(char) else return "{char}"
   "{bare_letters.char_list()[at]}"
 }
@@ -59,4 +60,12 @@ test "a visible mark of any other script makes another name" {
   }
 
   expect key("Caf\u{e9}") == key("CAFE\u{301}") and key("Caf\u{e9}") != key("Cafe")
+}
+
+test "every quote matches an apostrophe, and no other punctuation or symbol does" {
+  known = quotes().map(char => "{char}")
+  for char in quotes() + characters("Punctuation") + characters("Symbol") {
+    expect (key("a{char}b") == key("a'b")) == known.has(unicode.nfc("{char}"))
+    expect key("a{char}b") != key("ab")
+  }
 }

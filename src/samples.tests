@@ -205,3 +205,20 @@ pub fn pointed(seed: Int, text: Str) -> Text {
 
   typed
 }
+
+// Returns Unicode's quotation marks, and the other characters that are typed for one.
+pub fn quotes() -> List<Char> {
+  apostrophes = "\u{2bb}\u{2bc}\u{2bd}\u{2ee}\u{55a}\u{5f3}\u{5f4}"
+  accents = "`\u{b4}\u{ff40}"
+  primes = "\u{2b9}\u{2ba}\u{2032}\u{2033}\u{2034}\u{2035}\u{2036}\u{2037}\u{2057}"
+  ornaments = "\u{275b}\u{275c}\u{275d}\u{275e}\u{275f}\u{2760}\u{276e}\u{276f}"
+    + "\u{1f676}\u{1f677}\u{1f678}"
+  characters("Quotation_Mark") + "{apostrophes}{accents}{primes}{ornaments}".char_list()
+}
+
+// Returns from `fewest` to three of these characters.
+pub fn run_of(edit rng: Rng, chars: [Char], fewest: Int) -> Text {
+  var run = ""
+  for _ in 0..rng.between(fewest, 3) { run.push_char(one_of(edit rng, chars)) }
+  run
+}
