@@ -9,7 +9,8 @@ None.
    runs twice.
 2. Each article's pages stay in reading order, and the articles stay in the editor's order.
 3. A color advertisement only ever lands on a page that's printed in color.
-4. Competing advertisers never share a spread, booked or standby, however their names are pointed.
+4. Competing advertisers never share a spread, booked or standby, however their names are pointed, and
+   whichever quotes they're typed with.
 5. A contracted position is honored or reported as unmet, and so is a preference. An advertisement
    that gets no page is reported too.
 6. The new plan is never worse than the old module's.
@@ -48,7 +49,7 @@ None.
 - There's no list of advertisers, and no guessing at misspellings.
 - Names that differ only in case, extra spaces, invisible marks, Hebrew points and cantillation marks
   or the style of their quotes and dashes are the same name, and are shown as they were first spelled.
-  A geresh is an apostrophe, gershayim are a double quote or two apostrophes, and a maqaf is a hyphen.
+  A prime, a backtick and a lone acute accent count as quotes, and a maqaf is a hyphen.
   Control characters are dropped. Different letters, and accents in other scripts, make different names.
 - Every Hebrew mark that sits on a letter is ignored, with dagesh, the shin and sin dots and the
   Masoretic dots among them. A single character for a pointed letter, such as U+FB2A, matches the bare

@@ -33,11 +33,23 @@ fn key(name: Str) -> Text {
   }
 
   var plain = ""
-  for char in unicode.name_key(printable(kept)).chars {
-    if plain_mark(char) is some(mark) { plain.add(mark) } else { plain.push_char(char) }
+  for char in unicode.name_key(printable(kept)).chars { plain.push_char(plain_form(char)) }
+  with_quotes_closed_up(plain)
+}
+
+fn plain_form(char: Char) -> Char {
+  if is_quote(char) { '\'' } else if is_dash(char) { '-' } else { char }
+}
+
+// Several quotes in a row count as one, and the spaces beside one don't count.
+fn with_quotes_closed_up(plain: Str) -> Text {
+  var kept = ""
+  for at, between in plain.split('\'').list() {
+    if at > 0 and not kept.ends_with("'") { kept.push('\'') }
+    kept.add(between.trim())
   }
 
-  plain
+  kept
 }
 
 // Cantillation marks count too. The gaps between the ranges are punctuation, such as the maqaf.
@@ -47,13 +59,24 @@ table is_hebrew_point(char: Char) -> Bool {
   else => false
 }
 
-// Gives quotes and dashes one form each, with Hebrew's geresh, gershayim and maqaf among them. A
-// double quote is two apostrophes, since gershayim are often typed that way.
-table plain_mark(char: Char) -> Str? {
-  '`' or '\u{b4}' or '\u{2bc}' or '\u{5f3}' or '\u{2018}'..='\u{201b}' or '\u{2032}' => "'"
-  '"' or '\u{5f4}' or '\u{201c}'..='\u{201f}' or '\u{2033}' => "''"
-  '\u{5be}' or '\u{2010}'..='\u{2015}' or '\u{2212}' => "-"
-  else => none
+table is_quote(char: Char) -> Bool {
+  // Unicode's quotation marks
+  '"' or '\'' or '«' or '»' or '\u{2018}'..='\u{201f}' or '\u{2039}'..='\u{203a}' => true
+  '\u{2e42}' or '\u{300c}'..='\u{300f}' or '\u{301d}'..='\u{301f}' => true
+  '\u{fe41}'..='\u{fe44}' or '\u{ff02}' or '\u{ff07}' or '\u{ff62}'..='\u{ff63}' => true
+  // other apostrophes, and the geresh and gershayim
+  '\u{2bb}'..='\u{2bd}' or '\u{2ee}' or '\u{55a}' or '\u{5f3}'..='\u{5f4}' => true
+  // accents and primes, which are typed for quotes
+  '`' or '\u{b4}' or '\u{ff40}' => true
+  '\u{2b9}'..='\u{2ba}' or '\u{2032}'..='\u{2037}' or '\u{2057}' => true
+  // ornamental quotes
+  '\u{275b}'..='\u{2760}' or '\u{276e}'..='\u{276f}' or '\u{1f676}'..='\u{1f678}' => true
+  else                          => false
+}
+
+table is_dash(char: Char) -> Bool {
+  '\u{5be}' or '\u{2010}'..='\u{2015}' or '\u{2212}' => true
+  else => false
 }
 
 // Wraps right-to-left text in Unicode's isolate marks. Without them, a terminal would reverse two
