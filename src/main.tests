@@ -743,6 +743,99 @@ test "a title is faced whatever the style of its quotes" with scenarios {
   expect_with_headings(source, brief)
 }
 
+test "a shop doesn't face its competitor because of the spaces around its dash" with scenarios {
+  source = `
+    {"title": "Spring", "sheets": [{"pages": 4}],
+      "ads": [{"advertiser": "Rimon"}, {"advertiser": "Dekel—Haifa", "preferred": ["left_page"]},
+        {"advertiser": "Dekel – Haifa"}],
+      "competitors": [["Rimon", "Dekel – Haifa"]]}
+    `
+  brief = """
+    THE OLD PLAN: first gaps
+    AD 1 | (filler) | AD 2
+    Rimon, Dekel—Haifa
+    Advertisements left out: 1
+      Ad 3 (Dekel—Haifa)
+    Contracted positions unmet: none
+    Preferences unmet: 1
+      Ad 2 (Dekel—Haifa) wanted a left page, but is on page 4
+    THE NEW PLAN: promised positions
+    AD 3 | AD 2 | AD 1
+    Dekel—Haifa, Dekel—Haifa, Rimon
+    Advertisements left out: none
+    Contracted positions unmet: none
+    Preferences unmet: none
+    Articles shifted: none
+    No plan with this running order does better by the advertisers.
+    """
+  expect_with_headings(source, brief)
+}
+
+test "a cafe on standby doesn't face its competitor for having a space and no dash" with scenarios {
+  source = `
+    {"title": "Spring", "sheets": [{"pages": 4}],
+      "ads": [{"advertiser": "Rimon"}, {"advertiser": "קפה תל־אביב"}],
+      "standby": ["קפה תל אביב", "Alon Books"], "competitors": [["Rimon", "קפה תל־אביב"]]}
+    `
+  brief = """
+    THE OLD PLAN: first gaps
+    AD 1 | STANDBY 2 | AD 2
+    Rimon, Alon Books, <קפה תל־אביב>
+    Advertisements left out: none
+    Standby advertisements unused: 1
+      Standby 1 (<קפה תל־אביב>)
+    Contracted positions unmet: none
+    Preferences unmet: none
+    THE NEW PLAN: promised positions
+    AD 1 | STANDBY 2 | AD 2
+    Rimon, Alon Books, <קפה תל־אביב>
+    Advertisements left out: none
+    Standby advertisements unused: 1
+      Standby 1 (<קפה תל־אביב>)
+    Contracted positions unmet: none
+    Preferences unmet: none
+    Articles shifted: none
+    No plan with this running order does better by the advertisers.
+    """
+  expect_with_headings(source, brief)
+}
+
+test "a dash beside a quote counts no more than a space would" with scenarios {
+  source = `
+    {"title": "Spring", "sheets": [{"pages": 4}],
+      "ads": [{"advertiser": "«Dekel» - Haifa"}, {"advertiser": "'Dekel' Haifa"}],
+      "competitors": [["«Dekel» - Haifa", "'Dekel' Haifa"]]}
+    `
+  expect_refusal(source, "competitor group 1 needs at least two different advertisers")
+}
+
+test "a name without its dash or geresh is another name, and a dash is a title" with scenarios {
+  source = `
+    {"title": "Spring", "sheets": [{"pages": 8}],
+      "articles": [{"title": "—", "kind": "poem", "pages": 1, "starts": 6}],
+      "ads": [{"advertiser": "TelAviv"}, {"advertiser": "Tel-Aviv"},
+        {"advertiser": "גל"}, {"advertiser": "ג׳ל"}],
+      "competitors": [["TelAviv", "Tel-Aviv"], ["גל", "ג׳ל"]]}
+    `
+  brief = """
+    THE OLD PLAN: first gaps
+    AD 1 | AD 3 | AD 2 | AD 4 | 1/1 poem | (filler) | (filler)
+    TelAviv, <גל>, Tel-Aviv, <ג׳ל>, —
+    Advertisements left out: none
+    Contracted positions unmet: none
+    Preferences unmet: none
+    THE NEW PLAN: promised positions
+    AD 1 | AD 3 | AD 2 | AD 4 | 1/1 poem | (filler) | (filler)
+    TelAviv, <גל>, Tel-Aviv, <ג׳ל>, —
+    Advertisements left out: none
+    Contracted positions unmet: none
+    Preferences unmet: none
+    Articles shifted: none
+    No plan with this running order does better by the advertisers.
+    """
+  expect_with_headings(source, brief)
+}
+
 test "a missing or mistaken file is refused" with scenarios {
   with_issue(`{"title": "Winter", "sheets": [{"pages": 6}]}`, () => {
     expect run_command("x")
