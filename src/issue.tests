@@ -73,8 +73,8 @@ test "competitors may be only on standby, and a group still needs two who have a
 const marks: List<List<Text>> = [
   [`'`, `\u05f3`, `\u2018`, `\u2019`, `\u02bc`, `\u2032`, `\u00b4`, `\u0060`]
     + [`\"`, `\u05f4`, `\u201c`, `\u201d`, `\u201e`, `\u2033`, `''`, `\u05f3\u05f3`],
-  [`-`, `\u05be`, `\u2010`, `\u2011`, `\u2013`, `\u2014`, `\u2212`],
-  [` `, `  `, `\u00a0`, `\t`, ` \u200f`],
+  [`-`, `\u05be`, `\u2010`, `\u2011`, `\u2013`, `\u2014`, `\u2212`]
+    + [` `, `  `, `\u00a0`, `\t`, ` \u200f`],
   ["", `\u200e`, `\u00ad`],
   [`.`],
 ]
@@ -99,25 +99,28 @@ test "two names are one exactly when they have the same marks, however those are
 // What a name has before, between or after its words.
 type Mark = no_mark | quote | space | period
 
-// Returns any of the ways to type the mark.
-fn any_typing(edit rng: Rng, mark: Mark) -> Text {
-  spaces = " \u{a0}\u{202f}\t".char_list()
+// Returns any of the ways to type the mark, where `blanks` are what counts as a space.
+fn any_typing(edit rng: Rng, mark: Mark, blanks: [Char]) -> Text {
   match mark {
     :no_mark => ""
     :quote => {
-      beside = if rng.chance(0.5) { spaces } else { spaces + ['\'', '»'] }
+      beside = blanks + ['\'', '»']
       run_of(edit rng, beside, 0)
         + run_of(edit rng, samples.quotes(), 1)
         + run_of(edit rng, beside, 0)
     }
-    :space => run_of(edit rng, spaces, 1)
+    :space => run_of(edit rng, blanks, 1)
     :period => "."
   }
 }
 
 fn any_spelling(edit rng: Rng, around_words: [Mark]) -> Name {
-  typed = around_words.map(mark => any_typing(edit rng, mark))
-  "{typed[0]}Cafe{typed[1]}דקל{typed[2]}"
+  spaces = " \u{a0}\u{202f}\t".char_list()
+  dashes = run_of(edit rng, samples.characters("Dash"), 3).char_list()
+  before = any_typing(edit rng, around_words[0], spaces)
+  between = any_typing(edit rng, around_words[1], spaces + dashes)
+  after = any_typing(edit rng, around_words[2], spaces)
+  "{before}Cafe{between}דקל{after}"
 }
 
 test "names with the same marks match wherever they're used, and no others do" (seed: u32) {

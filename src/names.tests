@@ -69,3 +69,18 @@ test "every quote matches an apostrophe, and no other punctuation or symbol does
     expect key("a{char}b") != key("ab")
   }
 }
+
+test "every dash matches a space, and no other punctuation or symbol does" {
+  dashes = characters("Dash")
+  for char in characters("Punctuation") + characters("Symbol") {
+    expect (key("a{char}b") == key("a b")) == dashes.has(char)
+  }
+}
+
+test "a dash at either end is part of a name, whatever its style, and may be all of it" {
+  for dash in characters("Dash") {
+    expect Name.of("{dash}") is not none and key(" {dash} ") == key("-")
+    expect key("{dash}a") == key("-a") and key("{dash}a") != key("a")
+    expect key("a{dash}") == key("a-") and key("a{dash}") != key("a")
+  }
+}
