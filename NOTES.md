@@ -1,7 +1,9 @@
 # Notes
 
 ## Open questions
-None.
+- A dash only counts as a space between two other characters. At either end of a name it's kept, and so
+  is a space after or before it, so `—Dekel`, `– Dekel` and `Dekel` are three advertisers. Should the first
+  two be one?
 
 ## Rules that must always hold
 1. Every page is accounted for: it holds the front cover, one page of an article, one advertisement
@@ -10,7 +12,7 @@ None.
 2. Each article's pages stay in reading order, and the articles stay in the editor's order.
 3. A color advertisement only ever lands on a page that's printed in color.
 4. Competing advertisers never share a spread, booked or standby, however their names are pointed, and
-   whichever quotes they're typed with.
+   whichever quotes, dashes and spaces they're typed with.
 5. A contracted position is honored or reported as unmet, and so is a preference. An advertisement
    that gets no page is reported too.
 6. The new plan is never worse than the old module's.
@@ -47,9 +49,7 @@ None.
 - The folded sheets are nested and stapled, and not stacked and glued.
 - A search that doesn't finish prints the best plan it found, and the last line warns of it.
 - There's no list of advertisers, and no guessing at misspellings.
-- Names that differ only in case, extra spaces, invisible marks, Hebrew points and cantillation marks
-  or the style of their quotes and dashes are the same name, and are shown as they were first spelled.
-  A prime, a backtick and a lone acute accent count as quotes, and a maqaf is a hyphen.
+- In a name, a prime, a backtick and a lone acute accent count as quotes, and a minus sign as a dash.
   Control characters are dropped. Different letters, and accents in other scripts, make different names.
 - Every Hebrew mark that sits on a letter is ignored, with dagesh, the shin and sin dots and the
   Masoretic dots among them. A single character for a pointed letter, such as U+FB2A, matches the bare

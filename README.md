@@ -79,17 +79,25 @@ command or the file, and with 1 if planning or printing fails.
 - **Competitors** are groups of advertisers, booked or on standby, who must not share a spread. A group
   is refused unless it has two different advertisers, once spellings are matched. It may repeat a name.
 
-Advertisers, titles and kinds match whatever their case, extra spaces, invisible marks, style of quotes
-and dashes, or Hebrew points and cantillation marks. But an advertiser that's spelled with different
-letters is another advertiser, who may face a competitor with no warning. That includes a vav or a yod
-that's only written when the name has no points.
+Advertisers, booked or on standby, titles and kinds match whatever their case, extra spaces, invisible
+marks, or Hebrew points and cantillation marks. Each is shown as it was first spelled.
+- **Quotes.** All quotation marks and apostrophes match one another, single or double, with `« »`, `‹ ›`,
+  geresh and gershayim among them. Several in a row count as one, and spaces beside one don't count. So
+  `Cafe « Dekel »` is `Cafe ‘Dekel’`, but not `Cafe Dekel`.
+- **Dashes.** Between two other characters, any run of dashes and spaces counts as one space, and a maqaf
+  is a dash. So `Tel-Aviv` is `Tel – Aviv` and `Tel Aviv`, but not `TelAviv`. A dash at either end is part
+  of the name, whatever its style, and a poem may be titled `—`.
+
+Any other punctuation makes another name, and so do different letters. That includes a vav or a yod
+that's only written when the name has no points. An advertiser who's spelled another way may face a
+competitor with no warning.
 
 ## What's proved, checked and tested
 The checks and proofs below begin after the file is read, and end before anything is printed. So three
 things that they all rely on are only tested:
 - That reading loses nothing from the file, such as a promise, a competitor or an advertisement's color.
 - Telling that two spellings are one name. If that goes wrong, competitors can share a spread with no
-  warning. REVIEWS.md has such cases.
+  warning.
 - That the drawings, the lists and the last line show what was worked out, each for the right plan.
 
 **Checked on every run.** Both plans go through a check before they're printed. It's proved that no

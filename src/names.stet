@@ -24,7 +24,7 @@ fn printable(name: Str) -> Text {
 }
 
 // Two names have the same key if they differ only in case, extra spaces, invisible
-// characters, Hebrew points or the style of their quotes and dashes.
+// characters, Hebrew points or how their quotes and dashes are typed.
 fn key(name: Str) -> Text {
   // NFD splits a pointed letter that's one character, such as U+FB2A, into a letter and its points.
   var kept = ""
@@ -34,11 +34,18 @@ fn key(name: Str) -> Text {
 
   var plain = ""
   for char in unicode.name_key(printable(kept)).chars { plain.push_char(plain_form(char)) }
-  with_quotes_closed_up(plain)
+  with_quotes_closed_up(with_dashes_as_spaces(plain))
 }
 
 fn plain_form(char: Char) -> Char {
   if is_quote(char) { '\'' } else if is_dash(char) { '-' } else { char }
+}
+
+// Between two other characters, any run of dashes and spaces counts as one space.
+fn with_dashes_as_spaces(plain: Str) -> Text {
+  (leading, rest) = unicode.split_prefix_where(plain, char => char is '-' | ' ')
+  (inner, trailing) = unicode.split_suffix_where(rest, char => char is '-' | ' ')
+  leading + unicode.words(inner.replace("-", " ")).join(" ") + trailing
 }
 
 // Several quotes in a row count as one, and the spaces beside one don't count.
@@ -74,9 +81,10 @@ table is_quote(char: Char) -> Bool {
   else                          => false
 }
 
-table is_dash(char: Char) -> Bool {
-  '\u{5be}' or '\u{2010}'..='\u{2015}' or '\u{2212}' => true
-  else => false
+// Unicode's dashes are this category, which has the maqaf, and the swung dash and the minus signs.
+fn is_dash(char: Char) -> Bool {
+  unicode.category(char) is :dash_punctuation
+    or char is '\u{2053}' | '\u{207b}' | '\u{208b}' | '\u{2212}'
 }
 
 // Wraps right-to-left text in Unicode's isolate marks. Without them, a terminal would reverse two
