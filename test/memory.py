@@ -37,5 +37,14 @@ def ads(count, **fields):
 
 FACING = [{"facing": "review"}]
 
+# Each sort of decision can take the search hundreds of levels deep, and none may cost much memory. The
+# first descent shows that, so these have fewer tries and a lower limit.
+for issue in [
+    {"articles": reviews(97), "ads": ads(193, contracted=FACING)},
+    {"articles": reviews(144, preferred=["unbroken", "left_page"]), "ads": ads(96, preferred=FACING)},
+    {"articles": reviews(97), "ads": ads(193), "competitors": [[f"P{n}" for n in range(193)]]},
+]:
+    plan(issue, 400, 300)
+
 text = plan({"articles": reviews(144), "ads": ads(96, preferred=FACING)}, 5000, 2000)
 assert "left out: none\nContracted positions unmet: none\nPreferences unmet: none\n" in text
