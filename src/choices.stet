@@ -35,6 +35,9 @@ pub data Problem {
   run: List<ArticlePage>,    // the pages of all the articles, in reading order
   pencilled: List<Int>,      // where the editor put each page of the run
   rivals: List<List<Bool>>,  // whether each pair of advertisements competes
+
+  page_prices: List<List<Int>> = [],  // for each advertisement on each page, if it faces nothing
+  savings: List<List<Int>> = [],      // what comes off that for facing each page of the run
 }
 
 pub fn Problem.new(plan: Plan) -> Problem {
@@ -50,7 +53,7 @@ pub fn Problem.new(plan: Plan) -> Problem {
     List.filled_by(ad_count, other => plan.issue.are_competitors(ad, other))
   })
 
-  Problem {
+  var problem = Problem {
     issue: plan.issue,
     is_color: plan.is_color,
     prices: Prices.new(plan.issue),
@@ -58,6 +61,22 @@ pub fn Problem.new(plan: Plan) -> Problem {
     pencilled,
     rivals,
   }
+
+  for ad in 0..ad_count {
+    page_prices = List.filled_by(plan.pages.size, at => {
+      problem.price(ad, Spot { page: at + 1, facing: none })
+    })
+
+    // A promise is about either the page or what it faces, so any page gives the same savings.
+    savings = problem.run.map(shown => {
+      page_prices[1] - problem.price(ad, Spot { page: 2, facing: shown.article })
+    })
+
+    problem.page_prices.push(page_prices)
+    problem.savings.push(savings)
+  }
+
+  problem
 }
 
 pub fn Problem.page_count(self) -> Int { @is_color.size }
@@ -90,15 +109,30 @@ pub data Anchor { index: Size, page: Int }
 // A page for an advertisement. If the price counts on facing an article, `faces` holds it there.
 pub data Placement { page: Int, faces: Anchor?, price: Int }
 
+pub fn Problem.placement(self, ad: Size, page: Int, faces: Anchor?) -> Placement {
+  saving = if faces is some(anchor) { @savings[ad][anchor.index] } else { 0 }
+  Placement { page, faces, price: @page_prices[ad][page - 1] - saving }
+}
+
 // The pages that one page of the run can still be shifted to. Page n is at index n - 1 of `suits`.
 pub data Window { first: Int, last: Int, suits: List<Bool> }
 
 pub fn Window.has(self, page: Int) -> Bool { @first <= page <= @last and @suits[page - 1] }
 
+// An advertisement may have any of these pages, and may count on facing any of these pages of the
+// run from there. A thick issue has millions of such placements, and the search keeps a copy of its
+// choices for every decision, so only those that were ruled out are stored.
+data Open {
+  has_page: List<Bool>,  // Page n is at index n - 1.
+  faces: List<Size>,
+  ruled_out: List<Placement> = [],
+}
+
 pub type Choices {
-  pub readonly open: List<List<Placement>>,  // for each advertisement
-  pub readonly is_placed: List<Bool>,        // One that isn't placed yet may also be left out.
-  pub readonly windows: List<Window>,        // for each page of the run
+  open: List<Open>,  // for each advertisement
+  pub readonly is_placed: List<Bool>,  // One that isn't placed yet may also be left out.
+  pub readonly windows: List<Window>,  // for each page of the run
+  faceable: List<Window>,  // the part of each window where an advertisement may count on facing it
   pub readonly undecided: List<Preference>,
   given_up: Size,  // how many of the articles' preferences are counted as lost
   pub readonly insisted: List<List<Condition>>,  // for each article
@@ -115,9 +149,10 @@ pub fn Choices.new(problem: Problem) -> Choices {
   })
 
   var choices = Choices {
-    open: List.filled_by(problem.issue.ads.size, ad => placements(problem, windows, ad)),
+    open: List.filled_by(problem.issue.ads.size, ad => Open(problem, ad)),
     is_placed: List.filled(problem.issue.ads.size, false),
     windows,
+    faceable: windows,
     undecided: [],
     given_up: 0,
     insisted: List.filled(problem.issue.articles.size, []),
@@ -132,24 +167,45 @@ pub fn Choices.new(problem: Problem) -> Choices {
   choices
 }
 
-fn placements(problem: Problem, windows: [Window], ad: Size) -> List<Placement> {
-  var found = List<Placement>()
-  for page in 2..=problem.page_count() {
-    if not problem.has_color_for(ad, page) { continue }
-    plain = Placement { page, faces: none, price: problem.price(ad, Spot { page, facing: none }) }
-    found.push(plain)
-
-    across = page_facing(page, problem.page_count()) else continue
-    for index, shown in problem.run {
-      if not windows[index].has(across) { continue }
-      price = problem.price(ad, Spot { page, facing: shown.article })
-      if price < plain.price {
-        found.push(Placement { page, faces: Anchor { index, page: across }, price })
-      }
-    }
+fn Open.new(problem: Problem, ad: Size) -> Open {
+  var faces = List<Size>()
+  for index, saving in problem.savings[ad] {
+    if saving > 0 { faces.push(index) }
   }
 
-  found
+  has_page =
+    List.filled_by(problem.page_count(), at => at > 0 and problem.has_color_for(ad, at + 1))
+  Open { has_page, faces }
+}
+
+// Visits the placements that are open to an advertisement, with those that count on nothing first.
+pub fn Choices.each_placement(self, problem: Problem, ad: Size, visit: fn(Placement)) {
+  open = @open[ad]
+  for at, is_open in open.has_page {
+    if not is_open { continue }
+    placement = problem.placement(ad, at + 1, none)
+    if not open.ruled_out.has(placement) { visit(placement) }
+  }
+
+  for index in open.faces {
+    window = @faceable[index]
+    for across in window.first..=window.last {
+      page = page_facing(across, problem.page_count()) else continue
+      if not (open.has_page[page - 1] and window.has(across)) { continue }
+      placement = problem.placement(ad, page, Anchor { index, page: across })
+      if not open.ruled_out.has(placement) { visit(placement) }
+    }
+  }
+}
+
+// Counts the placements that are open to an advertisement at no more than this price.
+pub fn Choices.count_as_good(self, problem: Problem, ad: Size, price: Int) -> Int {
+  var count = 0
+  @each_placement(problem, ad, placement => {
+    if placement.price <= price { count += 1 }
+  })
+
+  count
 }
 
 // Keeps some advertisements off a page.
@@ -188,7 +244,7 @@ pub fn Choices.decide(edit self, problem: Problem, decision: Decision) {
   match decision {
     :place(ad, placement) => @place(problem, ad, placement)
     :face(ad, index) => for other, edit open in @open {
-      if other != ad { open.retain(it => it.faces?.index != index) }
+      if other != ad { open.faces.retain(it => it != index) }
     }
     :separate(ban, _) => @impose(ban)
     :at_latest(limit) => @windows[limit.index].retain(page => page <= limit.page)
@@ -202,8 +258,8 @@ pub fn Choices.decide(edit self, problem: Problem, decision: Decision) {
 
 pub fn Choices.rule_out(edit self, decision: Decision) {
   match decision {
-    :place(ad, placement) => @open[ad].retain(it => it != placement)
-    :face(ad, index) => @open[ad].retain(it => it.faces?.index != index)
+    :place(ad, placement) => @open[ad].ruled_out.push(placement)
+    :face(ad, index) => @open[ad].faces.retain(it => it != index)
     :separate(_, otherwise) => @impose(otherwise)
     :at_latest(limit) => @windows[limit.index].retain(page => page > limit.page)
     :at_earliest(limit) => @windows[limit.index].retain(page => page < limit.page)
@@ -219,7 +275,7 @@ fn Choices.settle(edit self, preference: Preference) {
 }
 
 fn Choices.impose(edit self, ban: Ban) {
-  for ad in ban.ads { @open[ad].retain(it => it.page != ban.page) }
+  for ad in ban.ads { @open[ad].has_page[ban.page - 1] = false }
 }
 
 fn Choices.place(edit self, problem: Problem, ad: Size, placement: Placement) {
@@ -227,11 +283,17 @@ fn Choices.place(edit self, problem: Problem, ad: Size, placement: Placement) {
 
   across = page_facing(placement.page, problem.page_count())
   for other, edit open in @open {
-    is_competitor = problem.rivals[ad][other]
-    open.retain(it => it.page != placement.page and not (is_competitor and it.page == across))
+    open.has_page[placement.page - 1] = false
+    if problem.rivals[ad][other] and across is some(page) { open.has_page[page - 1] = false }
   }
 
-  @open[ad] = [placement]
+  has_page = List.filled_by(problem.page_count(), at => at + 1 == placement.page)
+  @open[ad] = Open { has_page, faces: [] }
+  if placement.faces is some(anchor) {
+    @open[ad].faces.push(anchor.index)
+    @open[ad].ruled_out.push(problem.placement(ad, placement.page, none))
+  }
+
   @is_placed[ad] = true
 }
 
@@ -244,7 +306,8 @@ pub fn Choices.hold(edit self, anchor: Anchor) {
     if index <= anchor.index { window.last = min(window.last, tightest) }
   }
 
-  for edit open in @open {
-    open.retain(it => not (it.faces is some(faced) and not @windows[faced.index].has(faced.page)))
+  for index, edit window in @faceable {
+    window.first = max(window.first, @windows[index].first)
+    window.last = min(window.last, @windows[index].last)
   }
 }

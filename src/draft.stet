@@ -21,19 +21,23 @@ pub data Draft {
 // The table's columns are pages 2 and up, and then a way out of the issue for each advertisement.
 // Its rows are the advertisements, then the run, and then filler, which takes whatever is left.
 pub fn Draft.cheapest(problem: Problem, choices: Choices, edit matching: Matching) -> Draft? {
-  (ad_count, open_pages) = (choices.open.size, problem.page_count() - 1)
+  (ad_count, open_pages) = (problem.issue.ads.size, problem.page_count() - 1)
   size = table_size(problem)
 
   // Shifting articles only breaks ties, so the least promise costs more than all shifts together.
   scale = size * problem.page_count()
 
   var costs: Costs = List.filled(size, List.filled(size, none))
-  for ad, open in choices.open {
-    for placement in open {
+  var cheapest: List<List<Placement?>> = List.filled(ad_count, List.filled(open_pages, none))
+  for ad in 0..ad_count {
+    choices.each_placement(problem, ad, placement => {
       cost = placement.price * scale + shift(problem, placement)
-      edit cell = costs[ad][placement.page - 2]
-      cell = min(cell else cost, cost)
-    }
+      column = placement.page - 2
+      if not (costs[ad][column] is some(known) and known <= cost) {
+        costs[ad][column] = cost
+        cheapest[ad][column] = placement
+      }
+    })
 
     if not choices.is_placed[ad] { costs[ad][open_pages + ad] = problem.price(ad, none) * scale }
   }
@@ -59,8 +63,7 @@ pub fn Draft.cheapest(problem: Problem, choices: Choices, edit matching: Matchin
     row = matching.row_in_column[column] else panic("a solved matching has no free column")
     if row < ad_count {
       draft.pages.push(:ad(row))
-      on_page = choices.open[row].filter(it => it.page == column + 2)
-      draft.placements[row] = on_page.min_by(it => (it.price, shift(problem, it)))
+      draft.placements[row] = cheapest[row][column]
     } else if row < ad_count + problem.run.size {
       // The matching may cross two pages of the run. Each window starts and ends later than the one
       // before it, so they're still within those ends when they're put in order.

@@ -47,7 +47,7 @@ fn Window.retain(edit self, is_kept: fn(Int) -> Bool) {
 pub fn Choices.narrow(edit self, problem: Problem) {
   var is_free = List.filled(problem.page_count(), true)
   for ad, open in @open {
-    if @is_placed[ad] and open.first() is some(placement) { is_free[placement.page - 1] = false }
+    if @is_placed[ad] and open.has_page.find(true) is some(at) { is_free[at] = false }
   }
 
   for edit window in @windows { window.retain(page => is_free[page - 1]) }
@@ -59,14 +59,16 @@ pub fn Choices.narrow(edit self, problem: Problem) {
     precede(edit @windows[index - 1], @windows[index], @is_tied[index])
   }
 
-  has_room = List.filled_by(problem.page_count(), at => @has_room_on(at + 1))
-  for ad in 0..@open.size {
-    @open[ad] = @open[ad].filter(it => {
-      faced = it.faces else return has_room[it.page - 1]
-      next = if it.page < faced.page { faced.index } else { faced.index + 1 }
-      @windows[faced.index].has(faced.page) and @has_room_before(next, it.page)
-    })
+  for page in 1..=problem.page_count() {
+    if @has_room_on(page) { continue }
+    for edit open in @open { open.has_page[page - 1] = false }
   }
+
+  @faceable = List.filled_by(@windows.size, index => {
+    var window = copy @windows[index]
+    window.retain(page => @has_room_opposite(index, page))
+    window
+  })
 
   possible = @undecided.filter(it => @can_meet(problem, it.article, [it.condition]))
   @given_up += @undecided.size - possible.size
@@ -127,6 +129,12 @@ fn Choices.has_room_on(self, page: Int) -> Bool {
   }
 
   false
+}
+
+// True if the page of the run at `index` can be on `page`, with no other across the spread.
+fn Choices.has_room_opposite(self, index: Size, page: Int) -> Bool {
+  if is_right_page(page) { return @has_room_before(index + 1, page + 1) }
+  @has_room_before(index, page - 1)
 }
 
 // True if the run can stop short of `page`, and go on after it from index `next`.

@@ -227,13 +227,12 @@ fn ad_decision(
 
   // A dead end shows soonest where there are few other placements as good. The noise keeps the
   // short searches from all making the same mistake.
-  noise = List.filled_by(choices.open.size, _ => rng.between(1, 4))
-  doubtful.sort_by(
-    ((ad, placement)) => (
-      rank(dead_ends, :ad(ad)),
-      noise[ad] * choices.open[ad].count(it => it.price <= placement.price),
-    )
-  )
+  var leeway = List.filled_by(problem.issue.ads.size, _ => rng.between(1, 4))
+  for (ad, placement) in doubtful {
+    leeway[ad] *= choices.count_as_good(problem, ad, placement.price)
+  }
+
+  doubtful.sort_by(((ad, _)) => (rank(dead_ends, :ad(ad)), leeway[ad]))
 
   // If several count on facing the same page, decide who gets it before deciding where it goes.
   // Otherwise that contest would be fought again on every page that the article could shift to.
