@@ -149,6 +149,16 @@ pub fn crowded(seed: Int) -> Issue {
   issue
 }
 
+// Returns 48 pages with twelve three-page reviews, and color advertisements with no promises.
+pub fn book_reviews(ad_count: Size) -> Issue {
+  Issue {
+    title: "Books",
+    sheets: [Sheet { pages: 32, color: :outer }, Sheet { pages: 16, color: :outer }],
+    articles: List.filled_by(12, at => Article { title: "R{at + 1}", kind: "review", pages: 3 }),
+    ads: List.filled_by(ad_count, at => Ad { advertiser: "P{at + 1}", color: true }),
+  }
+}
+
 // Gives conditions to about this share of the articles. The requirements are met as pencilled, and
 // the preferences are made with no thought for whether they could be kept.
 pub fn with_conditions(seed: Int, take issue: Issue, share: F64) -> Issue {

@@ -522,3 +522,14 @@ test "the example's promises are kept with every article in one piece" {
     expect pages[pages.size - 1] - pages[0] == pages.size - 1
   }
 }
+
+test "ten color advertisements all run, though each is promised that it will face a review" {
+  var issue = samples.book_reviews(10)
+  is_contract = each(false, true)
+  for edit ad in issue.ads {
+    edit promised = if is_contract { ad.contracted } else { ad.preferred }
+    promised.push(:facing("review"))
+  }
+
+  expect score(improve(old_plan(issue), 5000).plan).left_out == 0
+}
