@@ -149,6 +149,24 @@ pub fn crowded(seed: Int) -> Issue {
   issue
 }
 
+// Returns a tangled issue in which most advertisements need color and are to face a review. Half
+// of the pages are in color, so the search often pins the articles to the ones that are needed.
+pub fn colorful(seed: Int, sheet_sizes: [Int], spare: Int, ad_count: Int) -> Issue {
+  var issue = tangled(seed, sheet_sizes, spare, ad_count), rng = random.new(seed + 3)
+  for edit sheet in issue.sheets { sheet.color = :outer }
+  for edit article in issue.articles {
+    if rng.chance(0.7) { article.kind = "review" }
+  }
+
+  for edit ad in issue.ads {
+    ad.color = rng.chance(0.9)
+    edit promised = if rng.chance(0.3) { ad.contracted } else { ad.preferred }
+    promised.push_unique(:facing("review"))
+  }
+
+  issue
+}
+
 // Returns 48 pages with twelve three-page reviews, and color advertisements with no promises.
 pub fn book_reviews(ad_count: Size) -> Issue {
   Issue {

@@ -9,6 +9,7 @@ part tidy
 import random
 import ./choices { Anchor, Ban, Choices, Decision, Placement, Problem, separation, ties }
 import ./draft { Draft }
+import ./gaps { wastes_no_page }
 import ./issue { Condition }
 import ./matching { Matching }
 import ./plan { Plan }
@@ -44,6 +45,7 @@ pub fn improve(old_plan: Plan, tries: Size) -> Outcome uses nothing {
 
   claim if succeeds { score(result.plan) <= score(old_plan) }
   claim if succeeds { is_no_worse(result.plan, old_plan) }
+  claim if succeeds { wastes_no_page(result.plan) }
   claim if succeeds and loses_nothing(result.plan) { result.is_finished }
   claim if succeeds {
     last Search.run returned is_covered

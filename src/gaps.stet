@@ -1,0 +1,31 @@
+// Judges whether a plan has a gap for an advertisement that it leaves out.
+import ./plan { Plan, are_rivals }
+import ./spreads { spread_of }
+import ./standby { only_fills }
+
+// No booked advertisement is left out while a page that suits it has filler or a standby one.
+pub spec fn wastes_no_page(plan: Plan) -> Bool {
+  every ad, _ in plan.issue.ads {
+    plan.pages.has(:ad(ad)) or every at, content in plan.pages {
+      if content is :filler | :standby(_) { not suits(plan, ad, at) }
+    }
+  }
+}
+
+// The page has color if that's needed, and faces no competitor.
+spec fn suits(plan: Plan, ad: Size, at: Int) -> Bool {
+  require ad < plan.issue.ads.size
+
+  (plan.is_color.get(at) == true or not plan.issue.ads[ad].color)
+    and every other, content in plan.pages {
+      if other != at and spread_of(other + 1) == spread_of(at + 1) {
+        not are_rivals(plan.issue, :ad(ad), content)
+      }
+    }
+}
+
+pub proof fn standby_wastes_no_page(filled: Plan, plan: Plan) {
+  require only_fills(filled, plan) and wastes_no_page(plan)
+
+  claim wastes_no_page(filled)
+}
