@@ -25,6 +25,8 @@
 12. Standby advertisements never move an article or a booked advertisement, or change what's listed as
     unmet.
 13. In each plan, every standby advertisement is either on exactly one page or listed as unused.
+14. No plan leaves a booked advertisement out while a page that suits it holds filler or a standby
+    advertisement. A page suits it if it has color where that's needed, and faces no competitor.
 
 ## Other rules
 - Every advertisement takes one whole page.

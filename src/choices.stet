@@ -3,7 +3,7 @@ part narrowing
 
 import ./conditions { Preference }
 import ./issue { Ad, Condition, Issue }
-import ./plan { ArticlePage, Plan }
+import ./plan { ArticlePage, Content, Plan }
 import ./promises { Score, Spot }
 import ./spreads { is_right_page, page_facing }
 
@@ -109,9 +109,21 @@ pub data Anchor { index: Size, page: Int }
 // A page for an advertisement. If the price counts on facing an article, `faces` holds it there.
 pub data Placement { page: Int, faces: Anchor?, price: Int }
 
-pub fn Problem.placement(self, ad: Size, page: Int, faces: Anchor?) -> Placement {
+fn Problem.placement(self, ad: Size, page: Int, faces: Anchor?) -> Placement {
   saving = if faces is some(anchor) { @savings[ad][anchor.index] } else { 0 }
   Placement { page, faces, price: @page_prices[ad][page - 1] - saving }
+}
+
+// Returns the placement that an advertisement has on one page of a plan.
+pub fn Problem.placement_among(self, pages: [Content], ad: Size, page: Int) -> Placement {
+  if page_facing(page, pages.size) is some(across)
+      and pages[across - 1] is :article(shown)
+      and @run.find(shown) is some(index)
+      and @savings[ad][index] > 0 {
+    return @placement(ad, page, Anchor { index, page: across })
+  }
+
+  @placement(ad, page, none)
 }
 
 // The pages that one page of the run can still be shifted to. Page n is at index n - 1 of `suits`.

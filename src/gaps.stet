@@ -1,5 +1,5 @@
 // Judges whether a plan has a gap for an advertisement that it leaves out.
-import ./plan { Plan, are_rivals }
+import ./plan { Plan, are_rivals, faces_competitor }
 import ./spreads { spread_of }
 import ./standby { only_fills }
 
@@ -22,6 +22,25 @@ spec fn suits(plan: Plan, ad: Size, at: Int) -> Bool {
         not are_rivals(plan.issue, :ad(ad), content)
       }
     }
+}
+
+// Returns each advertisement that's left out, with each page that could be given to it.
+pub fn wasted(plan: Plan) -> List<(Size, Int)> {
+  claim result.is_empty() == wastes_no_page(plan)
+
+  var found = List<(Size, Int)>()
+  for ad, booked in plan.issue.ads {
+    if plan.pages.has(:ad(ad)) { continue }
+    for at, content in plan.pages {
+      if content is :filler | :standby(_)
+          and (plan.is_color[at] or not booked.color)
+          and not faces_competitor(plan.issue, plan.pages, at + 1, :ad(ad)) {
+        found.push((ad, at + 1))
+      }
+    }
+  }
+
+  found
 }
 
 pub proof fn standby_wastes_no_page(filled: Plan, plan: Plan) {

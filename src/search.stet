@@ -58,9 +58,30 @@ pub fn improve(old_plan: Plan, tries: Size) -> Outcome uses nothing {
   search.tries_left = tries
   search.close_up_articles()
 
-  plan = Plan.checked(old_plan.issue, old_plan.is_color, search.best.pages)
+  tidied = Plan.checked(old_plan.issue, old_plan.is_color, search.best.pages)
+  plan = fill_gaps(search.problem, tidied)
   if score(plan) > score(old_plan) { panic("the search only accepts a plan with a lower price") }
   Outcome { plan, is_finished: is_covered or score(plan) == all_met }
+}
+
+// An unfinished search may leave an advertisement out and a page that suits it spare. This gives it
+// the page, and slides the pages together again, which may free one for another.
+fn fill_gaps(problem: Problem, take plan: Plan) -> Plan {
+  claim if succeeds {
+    result.issue == old plan.issue and result.is_color == old plan.is_color
+  }
+
+  claim if succeeds { wastes_no_page(result) }
+
+  loop {
+    (ad, page) = gaps.wasted(plan).min_by(((left_out, gap)) => {
+      problem.placement_among(plan.pages, left_out, gap).price - problem.price(left_out, none)
+    }) else return plan
+
+    var pages = copy plan.pages
+    pages[page - 1] = :ad(ad)
+    plan = Plan.checked(plan.issue, plan.is_color, slide.tidiest_layout(problem, pages).pages)
+  }
 }
 
 fn Search.new(problem: Problem, to_beat: Plan, tries: Size) -> Search {

@@ -476,7 +476,8 @@ test "conditions shift articles no further than they need to, in the advertiseme
       old_plan(samples.with_conditions(seed, samples.tangled(seed, [4, 8], 4, seed % 3), 0.8))
     (problem, plan) = (Problem(before), improve(before, 3000).plan)
     found = Draft { pages: plan.pages, placements: [], price: problem.prices.of(score(plan)) }
-    expect untidiness(problem, found) == untidiness(problem, slide.tidiest_layout(problem, found))
+    expect untidiness(problem, found)
+      == untidiness(problem, slide.tidiest_layout(problem, plan.pages))
   }
 }
 
@@ -532,4 +533,14 @@ test "ten color advertisements all run, though each is promised that it will fac
   }
 
   expect score(improve(old_plan(issue), 5000).plan).left_out == 0
+}
+
+test "an advertisement that was left out takes the gap that keeps most of its promises" {
+  ads: List<Ad> = [
+    Ad { advertiser: "Cafe", contracted: [:page(3)] },
+    Ad { advertiser: "Bank", contracted: [:back_cover] },
+  ]
+  before = old_plan(Issue { title: "T", sheets: [Sheet { pages: 4 }], ads })
+  plan = Plan.checked(before.issue, before.is_color, [:cover, :filler, :ad(0), :filler])
+  expect fill_gaps(Problem(before), plan).pages == [:cover, :filler, :ad(0), :ad(1)]
 }

@@ -39,8 +39,8 @@ data Slider {
   ads: List<Size>,  // those that have a page, in the order of their pages
 }
 
-pub fn tidiest_layout(problem: Problem, plan: Draft) -> Draft {
-  ads = plan.pages.filter_map(it => if it is :ad(ad) { ad } else { none })
+pub fn tidiest_layout(problem: Problem, plan_pages: [Content]) -> Draft {
+  ads = plan_pages.filter_map(it => if it is :ad(ad) { ad } else { none })
   slider = Slider { problem, ads }
   var left_out = 0
   for ad, _ in problem.issue.ads {

@@ -27,7 +27,7 @@ fn Search.close_up_articles(edit self) {
   // shifted articles further than an equally good plan would.
   (price, inside, shifted) = untidiness(@problem, @best)
   if inside > 0 or (shifted > 0 and @problem.issue.has_conditions()) {
-    slid = slide.tidiest_layout(@problem, @best)
+    slid = slide.tidiest_layout(@problem, @best.pages)
     if untidiness(@problem, slid) < (price, inside, shifted) { @best = slid }
   }
 }
