@@ -1,6 +1,9 @@
 // These tests run the real main on a simulated machine.
+import json
 import server/scenarios { CommandResult, run_command }
+import ./issue { Article }
 import ./old_module { OldModule }
+import ./samples
 
 fn with_issue(source: Str, scene: fn()) {
   scenarios.run(main, autostart: false, files: [("issue.json", source)], scene)
@@ -834,6 +837,77 @@ test "a name without its dash or geresh is another name, and a dash is a title" 
     No plan with this running order does better by the advertisers.
     """
   expect_with_headings(source, brief)
+}
+
+// Contracts the advertisements for these pages, and has each prefer to face a review. It expects
+// the new plan to meet everything, and returns its list of shifts.
+fn shifts_that_meet_everything(take issue: Issue, pages: [Int]) -> Text {
+  for at, edit ad in issue.ads {
+    ad.contracted = [:page(pages[at])]
+    ad.preferred = [:facing("review")]
+  }
+
+  var shifts = ""
+  with_issue(json.encode(issue), () => {
+    result = run_command("issue.json")
+    expect result.exit_code == 0 and result.stderr == ""
+    last_parts = result.stdout.split_text("\n\n").list().last_items(2).map(part => copy part)
+    expect last_parts[1] == "No plan with this running order does better by the advertisers.\n"
+    lines = last_parts[0].lines()
+    expect lines[..3].join("\n")
+      == "Advertisements left out: none\nContracted positions unmet: none\nPreferences unmet: none"
+    shifts = lines[3..].join("\n")
+  })
+
+  shifts
+}
+
+const every_fourth_page: List<Int> = [4, 8, 12, 16, 20, 24, 28, 32, 36, 40]
+
+test "preferring to face a review costs no contract" with scenarios {
+  _ = shifts_that_meet_everything(samples.book_reviews(10), every_fourth_page)
+}
+
+test "preferring to face a review costs no contract in a full issue" with scenarios {
+  var issue = samples.book_reviews(10)
+  issue.articles.push(Article { title: "R13", kind: "review", pages: 1 })
+  shifts = """
+    Articles shifted: 13
+      R1: from 2-4 to 2-3, 5
+      R2: from 5-7 to 6-7, 9
+      R3: from 8-10 to 10-11, 13
+      R4: from 11-13 to 14-15, 17
+      R5: from 14-16 to 18-19, 21
+      R6: from 17-19 to 22-23, 25
+      R7: from 20-22 to 26-27, 29
+      R8: from 23-25 to 30-31, 33
+      R9: from 26-28 to 34-35, 37
+      R10: from 29-31 to 38-39, 41
+      R11: from 32-34 to 42-44
+      R12: from 35-37 to 45-47
+      R13: from 38 to 48
+    """
+  expect shifts_that_meet_everything(issue, every_fourth_page) == shifts
+}
+
+test "preferring to face a review costs no contract on either side of a spread" with scenarios {
+  pages: List<Int> = [4, 9, 12, 16, 20, 25, 28, 33, 37, 41, 44]
+  shifts = """
+    Articles shifted: 12
+      R1: from 2-4 to 2-3, 5
+      R2: from 5-7 to 6-8
+      R3: from 8-10 to 10-11, 13
+      R4: from 11-13 to 14-15, 17
+      R5: from 14-16 to 18-19, 21
+      R6: from 17-19 to 22-24
+      R7: from 20-22 to 26-27, 29
+      R8: from 23-25 to 30-32
+      R9: from 26-28 to 34-36
+      R10: from 29-31 to 38-40
+      R11: from 32-34 to 42-43, 45
+      R12: from 35-37 to 46-48
+    """
+  expect shifts_that_meet_everything(samples.book_reviews(11), pages) == shifts
 }
 
 test "a missing or mistaken file is refused" with scenarios {
