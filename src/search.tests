@@ -544,3 +544,26 @@ test "an advertisement that was left out takes the gap that keeps most of its pr
   plan = Plan.checked(before.issue, before.is_color, [:cover, :filler, :ad(0), :filler])
   expect fill_gaps(Problem(before), plan).pages == [:cover, :filler, :ad(0), :ad(1)]
 }
+
+test "writing preferences into an issue costs no page or contract, whatever the tries" {
+  set_time_limit(120s)
+  (has_ad_preferences, share) = each((true, 0.0), (true, 0.7), (false, 0.7))
+  for seed in 0..60 {
+    sample = if seed % 2 == 0 {
+      samples.colorful(seed, [16, 16], 8 + seed % 3, 9)
+    } else {
+      samples.one_trade(seed, [4, 16], 10)
+    }
+
+    var issue = samples.with_conditions(seed, sample, share), plain = copy issue
+    for edit article in plain.articles { article.preferred = [] }
+    for edit ad in plain.ads { ad.preferred = [] }
+    if not has_ad_preferences { issue.ads = plain.ads }
+
+    (before, plain_before) = (old_plan(issue), old_plan(plain))
+    for tries in [0, 1, 2, 4, 12, 40, 160, 500] {
+      (now, was) = (score(improve(before, tries).plan), score(improve(plain_before, tries).plan))
+      expect (now.left_out, now.contracted) <= (was.left_out, was.contracted)
+    }
+  }
+}
