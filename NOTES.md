@@ -27,6 +27,8 @@
 13. In each plan, every standby advertisement is either on exactly one page or listed as unused.
 14. No plan leaves a booked advertisement out while a page that suits it holds filler or a standby
     advertisement. A page suits it if it has color where that's needed, and faces no competitor.
+15. Writing preferences into a file that has none never gives a plan that's worse by advertisements left
+    out and then contracts unmet, whatever the tries.
 
 ## Other rules
 - Every advertisement takes one whole page.

@@ -228,6 +228,14 @@ pub fn Issue.has_conditions(self) -> Bool {
   @articles.any(article => not (article.required.is_empty() and article.preferred.is_empty()))
 }
 
+pub fn Issue.without_preferences(self) -> Issue {
+  Issue {
+    ..self,
+    articles: @articles.map(article => Article { ..article, preferred: [] }),
+    ads: @ads.map(ad => Ad { ..ad, preferred: [] }),
+  }
+}
+
 // Returns the page where the editor has each article starting, or fails if they don't fit.
 pub fn Issue.pencilled_starts(self) -> List<Int> {
   last_page = @page_count()

@@ -13,7 +13,7 @@ import ./gaps { wastes_no_page }
 import ./issue { Condition }
 import ./matching { Matching }
 import ./plan { Plan }
-import ./promises { all_met, is_no_worse, loses_nothing, score }
+import ./promises { all_met, is_no_worse, loses_nothing, page_of, score }
 import ./slide
 import ./spreads { page_facing }
 
@@ -47,12 +47,51 @@ pub fn improve(old_plan: Plan, tries: Size) -> Outcome uses nothing {
   claim if succeeds { is_no_worse(result.plan, old_plan) }
   claim if succeeds { wastes_no_page(result.plan) }
   claim if succeeds and loses_nothing(result.plan) { result.is_finished }
+
+  // Only a search of this issue, with its preferences, can say that it has finished.
+  claim if succeeds {
+    any search_from(searched, _, _) returned found {
+      searched.issue == old_plan.issue and identical(result, found)
+    }
+  }
+
+  outcome = search_from(old_plan, old_plan, tries)
+  lost = score(outcome.plan)
+  if outcome.is_finished or (lost.left_out == 0 and lost.contracted == 0) { return outcome }
+
+  plain_issue = old_plan.issue.without_preferences()
+  if plain_issue == old_plan.issue { return outcome }
+
+  // The tries may have gone on preferences, at the cost of a page or a contract. So make the very
+  // plan that the file would get without them, and if that's better, search again from there.
+  plain_old_plan = Plan.checked(plain_issue, old_plan.is_color, old_plan.pages)
+  plain = search_from(plain_old_plan, plain_old_plan, tries).plan
+  start = Plan.checked(old_plan.issue, old_plan.is_color, plain.pages)
+  if score(start) < score(outcome.plan) { search_from(old_plan, start, tries) } else { outcome }
+}
+
+// Looks for a better plan than `start`. Shifts are measured from the old plan.
+fn search_from(old_plan: Plan, start: Plan, tries: Size) -> Outcome {
+  claim if succeeds {
+    result.plan.issue == old_plan.issue and result.plan.is_color == old_plan.is_color
+  }
+
+  claim if succeeds { score(result.plan) <= score(start) }
+  claim if succeeds { wastes_no_page(result.plan) }
   claim if succeeds {
     last Search.run returned is_covered
       and result.is_finished == (is_covered or loses_nothing(result.plan))
   }
 
-  var search = Search(Problem(old_plan), old_plan, tries)
+  var search = Search(Problem(old_plan), start, tries)
+
+  // The old plan ignores every promise, so the short searches keep none of its placements.
+  if start.pages != old_plan.pages {
+    search.best.placements = List.filled_by(start.issue.ads.size, ad => {
+      page_of(start, ad).map(page => search.problem.placement_among(start.pages, ad, page))
+    })
+  }
+
   is_covered = search.run()
 
   search.tries_left = tries
@@ -60,7 +99,7 @@ pub fn improve(old_plan: Plan, tries: Size) -> Outcome uses nothing {
 
   tidied = Plan.checked(old_plan.issue, old_plan.is_color, search.best.pages)
   plan = fill_gaps(search.problem, tidied)
-  if score(plan) > score(old_plan) { panic("the search only accepts a plan with a lower price") }
+  if score(plan) > score(start) { panic("the search only accepts a plan with a lower price") }
   Outcome { plan, is_finished: is_covered or score(plan) == all_met }
 }
 

@@ -3,7 +3,7 @@ import ./model
 import ./names { Name }
 import ./old_module { old_plan }
 import ./plan { Content }
-import ./promises { Score, page_of }
+import ./promises { Score }
 import ./samples
 
 const winter: Str = embed "../examples/winter.json"
@@ -230,8 +230,13 @@ test "a search that runs out of tries at any stage doesn't say that it finished"
       is_finished = search.run()
       found = score(Plan.checked(before.issue, before.is_color, search.best.pages))
       expect found == best or not is_finished
+      first = search_from(before, before, tries)
+      expect first.is_finished == (is_finished or score(first.plan) == all_met)
+
+      // A second search, from a better plan, may finish where the first didn't.
       outcome = improve(before, tries)
-      expect outcome.is_finished == (is_finished or score(outcome.plan) == all_met)
+      expect outcome.is_finished == first.is_finished or score(outcome.plan) < score(first.plan)
+      expect score(outcome.plan) == best or not outcome.is_finished
 
       var first_stage = Search(Problem(before), before, tries)
       if is_finished and not first_stage.explore(Choices(Problem(before)), tries / 4) {
