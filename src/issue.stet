@@ -228,7 +228,17 @@ pub fn Issue.has_conditions(self) -> Bool {
   @articles.any(article => not (article.required.is_empty() and article.preferred.is_empty()))
 }
 
+pub spec fn only_lacks_preferences(plain: Issue, issue: Issue) -> Bool {
+  plain == Issue { ..issue, articles: plain.articles, ads: plain.ads }
+    and plain.articles.size == issue.articles.size
+    and plain.ads.size == issue.ads.size
+    and (every at, it in issue.articles { plain.articles[at] == Article { ..it, preferred: [] } })
+    and every at, it in issue.ads { plain.ads[at] == Ad { ..it, preferred: [] } }
+}
+
 pub fn Issue.without_preferences(self) -> Issue {
+  claim only_lacks_preferences(result, self)
+
   Issue {
     ..self,
     articles: @articles.map(article => Article { ..article, preferred: [] }),

@@ -1,6 +1,6 @@
 // Judges a plan by what the advertisers were promised, and by what its articles prefer.
 import ./conditions
-import ./issue { Ad, Issue, Position, has_no_repeats }
+import ./issue { Ad, Issue, Position, has_no_repeats, only_lacks_preferences }
 import ./names { Name }
 import ./plan { Plan }
 import ./spreads { is_right_page, page_facing, spread_of }
@@ -188,6 +188,35 @@ pub proof fn standby_changes_no_promise(filled: Plan, plan: Plan, ad: Size, posi
 
   claim filled.pages.has(:ad(ad)) == plan.pages.has(:ad(ad))
   claim is_honored(filled, ad, position) == is_honored(plan, ad, position)
+}
+
+// The plans are the same, except that the preferences were deleted from the issue of `plain`.
+pub spec fn is_plain_copy(plain: Plan, plan: Plan) -> Bool {
+  plain.pages == plan.pages
+    and plain.is_color == plan.is_color
+    and only_lacks_preferences(plain.issue, plan.issue)
+}
+
+pub spec fn pages_and_contracts_lost(plan: Plan) -> (Int, Int) {
+  lost = losses(plan, plan.issue.ads.size)
+  (lost.left_out, lost.contracted)
+}
+
+pub proof fn preferences_change_no_contract(plain: Plan, plan: Plan) {
+  require is_plain_copy(plain, plan)
+
+  claim pages_and_contracts_lost(plain) == pages_and_contracts_lost(plan)
+
+  prove every ad, booked in plan.issue.ads {
+    every position in booked.contracted {
+      is_honored(plain, ad, position) == is_honored(plan, ad, position)
+    }
+  }
+
+  prove every ad in 0..plan.issue.ads.size {
+    count_broken(plain, ad, plain.issue.ads[ad].contracted)
+      == count_broken(plan, ad, plan.issue.ads[ad].contracted)
+  }
 }
 
 // A promise to face a kind that the issue has is only called honored opposite that kind.

@@ -13,7 +13,9 @@ import ./gaps { wastes_no_page }
 import ./issue { Condition }
 import ./matching { Matching }
 import ./plan { Plan }
-import ./promises { all_met, is_no_worse, loses_nothing, page_of, score }
+import ./promises {
+  all_met, is_no_worse, is_plain_copy, loses_nothing, page_of, pages_and_contracts_lost, score,
+}
 import ./slide
 import ./spreads { page_facing }
 
@@ -55,6 +57,21 @@ pub fn improve(old_plan: Plan, tries: Size) -> Outcome uses nothing {
     }
   }
 
+  // An unfinished search loses no page or contract that it would have kept without the preferences.
+  claim if succeeds and not result.is_finished and pages_and_contracts_lost(result.plan) != (0, 0) {
+    any search_from(plain_old_plan, start, plain_tries) returned plain {
+      is_plain_copy(plain_old_plan, old_plan)
+        and identical(start, plain_old_plan)
+        and plain_tries == tries
+        and pages_and_contracts_lost(result.plan) <= pages_and_contracts_lost(plain.plan)
+    }
+  }
+
+  // That one search is all that an issue with no preferences gets.
+  claim if succeeds and is_plain_copy(old_plan, old_plan) {
+    search_from(old_plan, old_plan, tries) returned result
+  }
+
   outcome = search_from(old_plan, old_plan, tries)
   lost = score(outcome.plan)
   if outcome.is_finished or (lost.left_out == 0 and lost.contracted == 0) { return outcome }
@@ -67,6 +84,7 @@ pub fn improve(old_plan: Plan, tries: Size) -> Outcome uses nothing {
   plain_old_plan = Plan.checked(plain_issue, old_plan.is_color, old_plan.pages)
   plain = search_from(plain_old_plan, plain_old_plan, tries).plan
   start = Plan.checked(old_plan.issue, old_plan.is_color, plain.pages)
+  proof promises.preferences_change_no_contract(plain, start)
   if score(start) < score(outcome.plan) { search_from(old_plan, start, tries) } else { outcome }
 }
 
