@@ -529,8 +529,8 @@ test "the example's promises are kept with every article in one piece" {
   }
 }
 
-test "ten color advertisements all run, though each is promised that it will face a review" {
-  var issue = samples.book_reviews(10)
+test "ten or eleven color advertisements all run, though each is promised to face a review" {
+  var issue = samples.book_reviews(each(10, 11))
   is_contract = each(false, true)
   for edit ad in issue.ads {
     edit promised = if is_contract { ad.contracted } else { ad.preferred }
