@@ -572,3 +572,16 @@ test "writing preferences into an issue costs no page or contract, whatever the 
     }
   }
 }
+
+test "writing promises into an issue costs no advertisement its page, whatever the tries" {
+  set_time_limit(120s)
+  for seed in 0..60 {
+    issue = samples.colorful(seed, [16, 16], 8 + seed % 3, 9)
+    ads = issue.ads.map(ad => Ad { advertiser: ad.advertiser, color: ad.color })
+    (before, plain_before) = (old_plan(issue), old_plan(Issue { ..issue, ads }))
+    for tries in [0, 1, 2, 4, 12, 40, 160, 500] {
+      expect score(improve(before, tries).plan).left_out
+        <= score(improve(plain_before, tries).plan).left_out
+    }
+  }
+}
