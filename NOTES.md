@@ -51,6 +51,8 @@
 - The rules bind the old module too, so both plans could go to the printer. It knows about color and
   competitors, and it ignores positions.
 - The folded sheets are nested and stapled, and not stacked and glued.
+- A file never has more advertisements left out than it would with the same tries and with all of its
+  contracts and preferences deleted.
 - A search that doesn't finish prints the best plan it found, and the last line warns of it.
 - There's no list of advertisers, and no guessing at misspellings.
 - In a name, a prime, a backtick and a lone acute accent count as quotes, and a minus sign as a dash.

@@ -228,6 +228,12 @@ pub fn Issue.has_conditions(self) -> Bool {
   @articles.any(article => not (article.required.is_empty() and article.preferred.is_empty()))
 }
 
+pub fn Issue.has_preferences(self) -> Bool {
+  claim result != only_lacks_preferences(self, self)
+
+  @articles.any(it => not it.preferred.is_empty()) or @ads.any(it => not it.preferred.is_empty())
+}
+
 pub spec fn only_lacks_preferences(plain: Issue, issue: Issue) -> Bool {
   plain == Issue { ..issue, articles: plain.articles, ads: plain.ads }
     and plain.articles.size == issue.articles.size
@@ -244,6 +250,10 @@ pub fn Issue.without_preferences(self) -> Issue {
     articles: @articles.map(article => Article { ..article, preferred: [] }),
     ads: @ads.map(ad => Ad { ..ad, preferred: [] }),
   }
+}
+
+pub fn Issue.without_contracts(self) -> Issue {
+  Issue { ..self, ads: @ads.map(ad => Ad { ..ad, contracted: [] }) }
 }
 
 // Returns the page where the editor has each article starting, or fails if they don't fit.

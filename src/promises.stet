@@ -203,10 +203,11 @@ pub spec fn pages_and_contracts_lost(plan: Plan) -> (Int, Int) {
 }
 
 pub proof fn preferences_change_no_contract(plain: Plan, plan: Plan) {
-  require is_plain_copy(plain, plan)
+  claim if is_plain_copy(plain, plan) {
+    pages_and_contracts_lost(plain) == pages_and_contracts_lost(plan)
+  }
 
-  claim pages_and_contracts_lost(plain) == pages_and_contracts_lost(plan)
-
+  if not is_plain_copy(plain, plan) { return }
   prove every ad, booked in plan.issue.ads {
     every position in booked.contracted {
       is_honored(plain, ad, position) == is_honored(plan, ad, position)

@@ -10,7 +10,7 @@ import random
 import ./choices { Anchor, Ban, Choices, Decision, Placement, Problem, separation, ties }
 import ./draft { Draft }
 import ./gaps { wastes_no_page }
-import ./issue { Condition }
+import ./issue { Condition, Issue }
 import ./matching { Matching }
 import ./plan { Plan }
 import ./promises {
@@ -58,34 +58,40 @@ pub fn improve(old_plan: Plan, tries: Size) -> Outcome uses nothing {
   }
 
   // An unfinished search loses no page or contract that it would have kept without the preferences.
-  claim if succeeds and not result.is_finished and pages_and_contracts_lost(result.plan) != (0, 0) {
-    any search_from(plain_old_plan, start, plain_tries) returned plain {
+  claim if succeeds
+      and old_plan.issue.has_preferences()
+      and not result.is_finished
+      and pages_and_contracts_lost(result.plan) != (0, 0) {
+    any improve(plain_old_plan, plain_tries) returned plain {
       is_plain_copy(plain_old_plan, old_plan)
-        and identical(start, plain_old_plan)
         and plain_tries == tries
         and pages_and_contracts_lost(result.plan) <= pages_and_contracts_lost(plain.plan)
     }
   }
 
-  // That one search is all that an issue with no preferences gets.
-  claim if succeeds and is_plain_copy(old_plan, old_plan) {
-    search_from(old_plan, old_plan, tries) returned result
-  }
-
   outcome = search_from(old_plan, old_plan, tries)
-  lost = score(outcome.plan)
-  if outcome.is_finished or (lost.left_out == 0 and lost.contracted == 0) { return outcome }
+  if outcome.is_finished { return outcome }
 
-  plain_issue = old_plan.issue.without_preferences()
-  if plain_issue == old_plan.issue { return outcome }
-
-  // The tries may have gone on preferences, at the cost of a page or a contract. So make the very
-  // plan that the file would get without them, and if that's better, search again from there.
-  plain_old_plan = Plan.checked(plain_issue, old_plan.is_color, old_plan.pages)
-  plain = search_from(plain_old_plan, plain_old_plan, tries).plan
+  // The tries may have gone on what matters less. So make the very plan that a plainer file would
+  // get, and if that's better, search again from there.
+  plain_issue = plainer_issue(outcome.plan) else return outcome
+  plain = improve(Plan.checked(plain_issue, old_plan.is_color, old_plan.pages), tries).plan
   start = Plan.checked(old_plan.issue, old_plan.is_color, plain.pages)
   proof promises.preferences_change_no_contract(plain, start)
   if score(start) < score(outcome.plan) { search_from(old_plan, start, tries) } else { outcome }
+}
+
+// Deletes the preferences if they may have cost this plan a page or a contract, or else the
+// contracts if they may have cost it a page.
+fn plainer_issue(plan: Plan) -> Issue? {
+  lost = score(plan)
+  if plan.issue.has_preferences() and (lost.left_out > 0 or lost.contracted > 0) {
+    plan.issue.without_preferences()
+  } else if plan.issue.ads.any(ad => not ad.contracted.is_empty()) and lost.left_out > 0 {
+    plan.issue.without_contracts()
+  } else {
+    none
+  }
 }
 
 // Looks for a better plan than `start`. Shifts are measured from the old plan.
