@@ -30,11 +30,21 @@ border.
     Articles shifted: 4
       A Late Quartet: from 12-14 to 13-15
 
-The last line of the output says whether the search finished. In a heavily oversold issue, or even a
-small one that's full of competitors, it may run out of tries, and then prints the best plan it found.
-`--tries 50000` looks ten times as long. More tries can give a worse plan, if the search still doesn't
-finish, so keep the better of two runs. By default, 84 oversold pages take up to 2 seconds, 196 take
-10 to 20, and 388 about 45.
+The last line of the output says whether the search finished. It may run out of tries in a heavily
+oversold issue, or even a small one that's full of competitors or of promises to face an article. It then
+prints the best plan it found. `--tries 50000` looks ten times as long. More tries can give a worse plan,
+if the search still doesn't finish, so keep the better of two runs.
+
+If the tries run out with an advertisement left out or a contract unmet, the issue is also planned with
+its preferences deleted. If an advertisement is still left out, it's planned without its contracts too.
+The search starts again from such a plan if it's better. So a run makes up to five searches, each with
+all of the tries.
+
+By default, oversold trial issues of 84 pages took under a second, those of 196 pages up to 8 seconds, and
+those of 388 up to 45. With 144 two-page reviews and 96 advertisements that each prefer to face one, 388
+pages took 28 seconds and 83 MB of memory. With 97 reviews and 193 advertisements that are contracted to
+face one, they took 110 seconds and 119 MB. The most that any trial took was 504 MB, for 388 pages with
+conditions on every article and filler on a third of the pages.
 
 With conditions on half of the articles, 84 pages and 21 advertisements take about a second at most.
 The search finished in about nine in ten such trial issues, and in two in three of those where a third
@@ -117,6 +127,11 @@ preferences unmet, and then of advertisers' preferences unmet.
 - A contract, an advertiser's preference or an article's preference is listed as unmet exactly when the
   plan doesn't meet it. A booked advertisement is listed as left out exactly when it has no page. None
   of those lists has anything else, or anything twice.
+- The new plan leaves no booked advertisement out while a page that suits it holds filler or a standby
+  advertisement. A page suits it if it has color where that's needed, and faces no competitor.
+- When the tries run out, the new plan is no worse, by advertisements left out and then contracts unmet,
+  than the one that the same tries make from the same old plan with every preference deleted. For a
+  finished search that follows from its having the best plan, which is only tested.
 - Placing the standby advertisements changes no page but filler. It doesn't change which booked
   advertisements have a page, or which promises and conditions are met.
 - No standby entry passes over a filler page, unless a competitor was already opposite it. Each is
@@ -137,6 +152,10 @@ The compiler also checks that the search reads no clock, file or fresh random nu
   the gaps by hand.
 - That the old module, the search and placing the standby advertisements give plans that pass the check.
 - That the old module and the search make the same plans with a standby list as without one.
+- That the old plan leaves no advertisement out while a page that suits it is spare.
+- That a file has no more advertisements left out than it would with all of its promises deleted.
+- That the issue above with 144 reviews is planned within 2 GB, and three others of 388 pages within
+  300 MB, with fewer tries.
 - That a finished search has the best plan. It's compared with every possible plan for issues of 8 and
   12 pages, and with an exact model for up to 48 pages and ten advertisements. Those issues have
   overlapping groups of competitors, and some of the searches are cut short at each of their stages.

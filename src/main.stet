@@ -12,7 +12,7 @@ import ./search
 // Arranges an issue's articles and advertisements, and compares that with the old module's plan.
 data Options {
   issue: cli.File,      // the issue's sheets, articles and advertisements, in JSON
-  tries: Size = 5_000,  // how many drafts to try in a search, and again to tidy its plan
+  tries: Size = 5_000,  // how many drafts to try for a plan, and again to tidy it
 }
 
 Options is cli.Cli { issue as "ISSUE", tries as "--tries N" }
