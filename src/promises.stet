@@ -208,11 +208,6 @@ pub proof fn preferences_change_no_contract(plain: Plan, plan: Plan) {
   }
 
   if not is_plain_copy(plain, plan) { return }
-  prove every ad, booked in plan.issue.ads {
-    every position in booked.contracted {
-      is_honored(plain, ad, position) == is_honored(plan, ad, position)
-    }
-  }
 
   prove every ad in 0..plan.issue.ads.size {
     count_broken(plain, ad, plain.issue.ads[ad].contracted)
