@@ -96,7 +96,8 @@ marks, or Hebrew points and cantillation marks. Each is shown as it was first sp
   `Cafe « Dekel »` is `Cafe ‘Dekel’`, but not `Cafe Dekel`.
 - **Dashes.** Between two other characters, any run of dashes and spaces counts as one space, and a maqaf
   is a dash. So `Tel-Aviv` is `Tel – Aviv` and `Tel Aviv`, but not `TelAviv`. A dash at either end is part
-  of the name, whatever its style, and a poem may be titled `—`.
+  of the name, whatever its style, and so is a space between it and the rest. So `—Dekel` is `-Dekel`, but
+  `—Dekel`, `– Dekel` and `Dekel` are three names. A poem may be titled `—`.
 
 Any other punctuation makes another name, and so do different letters. That includes a vav or a yod
 that's only written when the name has no points. An advertiser who's spelled another way may face a
