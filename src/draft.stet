@@ -1,10 +1,11 @@
-// A hopeful layout, which gives everything the cheapest page that's open to it.
+// A hopeful guess at a plan, which gives everything the cheapest page that's open to it.
 //
 // It overlooks three things: competitors may meet in it, an advertisement may count on facing an
 // article that isn't across from it, and an article may miss a condition. So no real plan with the
 // same choices is cheaper than a draft, and a draft that has no such fault is the best of them.
 import ./choices { Choices, Placement, Problem }
 import ./conditions { is_met }
+import ./layout { Layout }
 import ./matching { Costs, Matching }
 import ./plan { Content }
 import ./promises { Spot }
@@ -77,10 +78,10 @@ pub fn Draft.cheapest(problem: Problem, choices: Choices, edit matching: Matchin
   draft
 }
 
-// Returns the price of what these pages lose. That can be less than the draft's own price, since an
-// advertisement may face the article that it wanted without having counted on it, and a preference
-// that was given up may be met after all.
-pub fn Draft.real_price(self, problem: Problem) -> Int {
+// This is only for a draft that has no fault. The layout's price can be less than the draft's,
+// since an advertisement may face the article that it wanted without having counted on it, and a
+// preference that was given up may be met after all.
+pub fn Draft.layout(self, problem: Problem) -> Layout {
   var total = 0
   for ad, placed in @placements { total += problem.price(ad, placed.map(it => @spot(it.page))) }
   for article, asked in problem.issue.articles {
@@ -88,7 +89,7 @@ pub fn Draft.real_price(self, problem: Problem) -> Int {
     total += missed * problem.prices.article_preferred
   }
 
-  total
+  Layout { pages: @pages, price: total }
 }
 
 fn Draft.spot(self, page: Int) -> Spot {

@@ -11,8 +11,9 @@ import ./choices { Anchor, Ban, Choices, Decision, Placement, Problem, separatio
 import ./draft { Draft }
 import ./gaps { wastes_no_page }
 import ./issue { Condition, Issue }
+import ./layout { Layout }
 import ./matching { Matching }
-import ./plan { Plan }
+import ./plan { Content, Plan }
 import ./promises {
   all_met, is_no_worse, is_plain_copy, loses_nothing, page_of, pages_and_contracts_lost, score,
 }
@@ -32,11 +33,27 @@ type Search {
   problem: Problem,
   choices: Choices,    // before any decision
   matching: Matching,  // solved for those choices, as a head start for each search
-  best: Draft,
+  best: Layout,
+  keepable: List<Decision>,  // the best layout's placements, of which a short search keeps some
   tries_left: Size,
-  good_enough: Int = 0,  // It stops looking once it has a plan of this price.
   rng: random.Rng = random.new(0),
   dead_ends: List<Subject> = [],  // what was decided just before each, with the latest last
+}
+
+// What one round of backtracking looks for, and the last that it has found.
+data Goal { aim: Aim, found: Found? = none }
+
+type Aim =
+  | cheapest_below(price: Int)  // Each layout that's found has to beat the one before.
+  | as_good_as(price: Int)      // The first layout of this price or less will do.
+
+data Found { layout: Layout, placements: List<Placement?> }
+
+fn Goal.wants(self, price: Int) -> Bool {
+  match @aim {
+    :cheapest_below(limit) => price < (@found?.layout.price else limit)
+    :as_good_as(limit) => @found is none and price <= limit
+  }
 }
 
 // It may use no port, such as the clock or fresh random numbers, so its plan depends only on these.
@@ -107,15 +124,7 @@ fn search_from(old_plan: Plan, start: Plan, tries: Size) -> Outcome {
       and result.is_finished == (is_covered or loses_nothing(result.plan))
   }
 
-  var search = Search(Problem(old_plan), start, tries)
-
-  // The old plan ignores every promise, so the short searches keep none of its placements.
-  if start.pages != old_plan.pages {
-    search.best.placements = List.filled_by(start.issue.ads.size, ad => {
-      page_of(start, ad).map(page => search.problem.placement_among(start.pages, ad, page))
-    })
-  }
-
+  var search = Search(old_plan, start, tries)
   is_covered = search.run()
 
   search.tries_left = tries
@@ -147,12 +156,33 @@ fn fill_gaps(problem: Problem, take plan: Plan) -> Plan {
   }
 }
 
-fn Search.new(problem: Problem, to_beat: Plan, tries: Size) -> Search {
-  best = Draft { pages: to_beat.pages, placements: [], price: problem.prices.of(score(to_beat)) }
+fn Search.new(old_plan: Plan, start: Plan, tries: Size) -> Search {
+  problem = Problem(old_plan)
+  best = Layout { pages: start.pages, price: problem.prices.of(score(start)) }
+
+  // The old plan ignores every promise, so none of its placements is worth keeping.
+  keepable: List<Decision> = if start.pages == old_plan.pages {
+    []
+  } else {
+    decisions_to_place(List.filled_by(start.issue.ads.size, ad => {
+      page_of(start, ad).map(page => problem.placement_among(start.pages, ad, page))
+    }))
+  }
+
   choices = Choices(problem)
   var matching = Matching(draft.table_size(problem))
   _ = Draft.cheapest(problem, choices, edit matching)
-  Search { problem, choices, matching, best, tries_left: tries }
+  Search { problem, choices, matching, best, keepable, tries_left: tries }
+}
+
+// Takes each advertisement's placement, which is none if it's left out.
+fn decisions_to_place(placements: [Placement?]) -> List<Decision> {
+  var found = List<Decision>()
+  for ad, placed in placements {
+    if placed is some(placement) { found.push(:place(ad, placement)) }
+  }
+
+  found
 }
 
 // Returns true if it has shown that there's no better plan.
@@ -169,10 +199,8 @@ fn Search.run(edit self) -> Bool {
   while @tries_left > quarter {
     var kept = copy @choices
     share_kept = @rng.float()
-    for ad, placed in @best.placements {
-      if placed is some(placement) and @rng.chance(share_kept) {
-        kept.decide(@problem, :place(ad, placement))
-      }
+    for decision in @keepable {
+      if @rng.chance(share_kept) { kept.decide(@problem, decision) }
     }
 
     _ = @explore(kept, @short_search_tries())
@@ -187,18 +215,32 @@ fn Search.short_search_tries(self) -> Size {
   2 * (@problem.issue.ads.size + condition_count) + 1
 }
 
-// Backtracks with only some of the tries that are left.
+// Replaces the best layout if it finds a cheaper one among these choices. Returns true if it has
+// covered them all.
 fn Search.explore(edit self, take choices: Choices, max_tries: Size) -> Bool {
-  saved = max(@tries_left - max_tries, 0)
-  @tries_left -= saved
-  is_finished = @backtrack(choices, copy @matching, none)
-  @tries_left += saved
-  is_finished
+  var goal = Goal { aim: :cheapest_below(@best.price) }
+  is_covered = @pursue(edit goal, choices, max_tries)
+  if goal.found is some(found) {
+    @best = found.layout
+    @keepable = decisions_to_place(found.placements)
+  }
+
+  is_covered
 }
 
-// Returns false if the tries ran out before it had covered all of these choices.
+// Backtracks with only some of the tries that are left.
+fn Search.pursue(edit self, edit goal: Goal, take choices: Choices, max_tries: Size) -> Bool {
+  saved = max(@tries_left - max_tries, 0)
+  @tries_left -= saved
+  is_covered = @backtrack(edit goal, choices, copy @matching, none)
+  @tries_left += saved
+  is_covered
+}
+
+// Returns false if the tries ran out while these choices might still hold what the goal wants.
 fn Search.backtrack(
   edit self,
+  edit goal: Goal,
   take choices: Choices,
   take matching: Matching,
   take last_decided: Subject?,
@@ -206,20 +248,20 @@ fn Search.backtrack(
   while @tries_left > 0 {
     @tries_left -= 1
     if @problem.issue.has_conditions() { choices.narrow(@problem) }
-    hoped = @promising_draft(choices, edit matching) else {
+    hoped = @promising_draft(goal, choices, edit matching) else {
       if last_decided is some(subject) { @note_dead_end(subject) }
       return true
     }
 
     (subject, decision) = @next_decision(choices, hoped) else {
-      @best = Draft { ..hoped, price: hoped.real_price(@problem) }
+      goal.found = Found { layout: hoped.layout(@problem), placements: hoped.placements }
       return true
     }
 
     var narrowed = copy choices
     narrowed.decide(@problem, decision)
-    is_covered = @backtrack(narrowed, copy matching, subject)
-    if @best.price <= max(hoped.price, @good_enough) { return true }
+    is_covered = @backtrack(edit goal, narrowed, copy matching, subject)
+    if not goal.wants(hoped.price) { return true }
     if not is_covered { return false }
     choices.rule_out(decision)
     last_decided = subject
@@ -228,10 +270,10 @@ fn Search.backtrack(
   false
 }
 
-// Returns none if these choices can't beat the best plan.
-fn Search.promising_draft(self, choices: Choices, edit matching: Matching) -> Draft? {
+// Returns none if nothing among these choices is cheap enough for the goal.
+fn Search.promising_draft(self, goal: Goal, choices: Choices, edit matching: Matching) -> Draft? {
   hoped = try Draft.cheapest(@problem, choices, edit matching)
-  if hoped.price < @best.price { hoped } else { none }
+  if goal.wants(hoped.price) { hoped } else { none }
 }
 
 // An issue with no conditions does well enough without this, which would change the plan it gets.
@@ -264,7 +306,7 @@ fn article_decisions(
   choices: Choices,
   hoped: Draft,
 ) -> List<(Subject, Decision)> {
-  pages = run_pages(hoped)
+  pages = run_pages(hoped.pages)
   var found = List<(Subject, Decision)>()
   for index, shown in problem.run {
     for wish in choices.undecided {

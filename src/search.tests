@@ -2,7 +2,6 @@ import ./issue { Ad, Article, Issue, Position, Sheet }
 import ./model
 import ./names { Name }
 import ./old_module { old_plan }
-import ./plan { Content }
 import ./promises { Score }
 import ./samples
 
@@ -226,7 +225,7 @@ test "a search that runs out of tries at any stage doesn't say that it finished"
     before = old_plan(samples.with_conditions(seed, samples.tangled(seed, [4, 8, 4], 5, 5), share))
     best = model.best_score(before.issue, before.is_color)
     for tries in [0, 1, 2, 3, 4, 5, 8, 12, 20, 40, 80, 160] {
-      var search = Search(Problem(before), before, tries)
+      var search = Search(before, before, tries)
       is_finished = search.run()
       found = score(Plan.checked(before.issue, before.is_color, search.best.pages))
       expect found == best or not is_finished
@@ -238,7 +237,7 @@ test "a search that runs out of tries at any stage doesn't say that it finished"
       expect outcome.is_finished == first.is_finished or score(outcome.plan) < score(first.plan)
       expect score(outcome.plan) == best or not outcome.is_finished
 
-      var first_stage = Search(Problem(before), before, tries)
+      var first_stage = Search(before, before, tries)
       if is_finished and not first_stage.explore(Choices(Problem(before)), tries / 4) {
         finished_late += 1
       }
@@ -302,7 +301,7 @@ test "in crowded issues, short searches do better than backtracking alone" {
     problem = Problem(before)
     with_short_searches += problem.prices.of(score(improve(before, 600).plan))
 
-    var plain = Search(problem, before, 600)
+    var plain = Search(before, before, 600)
     _ = plain.explore(Choices(problem), 600)
     without += plain.best.price
   }
@@ -313,7 +312,7 @@ test "in crowded issues, short searches do better than backtracking alone" {
 // Checks that the best plan's price is what it really loses, and that closing up doesn't add to it.
 fn expect_no_promise_lost_to_tidying(issue: Issue, tries: Size) {
   before = old_plan(issue)
-  var search = Search(Problem(before), before, tries)
+  var search = Search(before, before, tries)
   _ = search.run()
   untidied = score(Plan.checked(issue, before.is_color, search.best.pages))
   expect score(improve(before, tries).plan) <= untidied
@@ -480,7 +479,7 @@ test "conditions shift articles no further than they need to, in the advertiseme
     before =
       old_plan(samples.with_conditions(seed, samples.tangled(seed, [4, 8], 4, seed % 3), 0.8))
     (problem, plan) = (Problem(before), improve(before, 3000).plan)
-    found = Draft { pages: plan.pages, placements: [], price: problem.prices.of(score(plan)) }
+    found = Layout { pages: plan.pages, price: problem.prices.of(score(plan)) }
     expect untidiness(problem, found)
       == untidiness(problem, slide.tidiest_layout(problem, plan.pages))
   }
@@ -495,7 +494,7 @@ test "untidiness is the price, then the pages inside articles, then the shifts e
 
   run = problem.run.map(shown => Content.article(shown))
   pages: List<Content> = [:cover, run[0], :filler, :filler, run[1], :filler, :filler, run[2]]
-  expect untidiness(problem, Draft { pages, placements: [], price: 7 }) == (7, 2, 1 + 1 + 3)
+  expect untidiness(problem, Layout { pages, price: 7 }) == (7, 2, 1 + 1 + 3)
 }
 
 // Closing up is a best effort, and may gain nothing in one issue, so this adds up several.
@@ -504,10 +503,10 @@ test "articles are closed up even after the search has used all of its tries" {
   var inside_before = 0, inside_after = 0
   for seed in 0..3 {
     before = old_plan(samples.crowded(seed))
-    var search = Search(Problem(before), before, 300)
+    var search = Search(before, before, 300)
     expect not search.run() and search.tries_left == 0
 
-    tidied = Draft { ..search.best, pages: improve(before, 300).plan.pages }
+    tidied = Layout { ..search.best, pages: improve(before, 300).plan.pages }
     inside_before += untidiness(search.problem, search.best).1
     inside_after += untidiness(search.problem, tidied).1
   }

@@ -4,8 +4,8 @@
 // far is how many of each they hold and what an unfinished article has lost, and only the cheapest
 // way to each such state is kept.
 import ./choices { Problem, ties }
-import ./draft { Draft }
 import ./issue { Condition }
+import ./layout { Layout }
 import ./plan { Content }
 import ./promises { Spot }
 
@@ -39,7 +39,7 @@ data Slider {
   ads: List<Size>,  // those that have a page, in the order of their pages
 }
 
-pub fn tidiest_layout(problem: Problem, plan_pages: [Content]) -> Draft {
+pub fn tidiest_layout(problem: Problem, plan_pages: [Content]) -> Layout {
   ads = plan_pages.filter_map(it => if it is :ad(ad) { ad } else { none })
   slider = Slider { problem, ads }
   var left_out = 0
@@ -63,7 +63,7 @@ pub fn tidiest_layout(problem: Problem, plan_pages: [Content]) -> Draft {
 
   // The magazine has no page before the front cover, or after the back one.
   pages = backward.reversed().flat_map(step => [step.right, step.left])
-  Draft { pages: pages[1..pages.size - 1], placements: [], price: backward[0].cost.price }
+  Layout { pages: pages[1..pages.size - 1], price: backward[0].cost.price }
 }
 
 // Fills page `page` and the one to its left, in every way that can follow one of these steps.

@@ -1,30 +1,30 @@
 // Drafts pay no heed to whether an article's pages are next to each other. This closes up the
-// articles that the best plan interrupts, as far as that costs no promise or condition.
+// articles that the best layout interrupts, as far as that costs no promise or condition.
 part of search
 
 // The pages of the run from `first` to `last`, which are all of one article.
 data Stretch { first: Size, last: Size }
 
-// Takes each interrupted stretch once. If there's an equally good plan that has it in one piece,
+// Takes each interrupted stretch once. If there's an equally good layout that has it in one piece,
 // it's held there from then on.
 fn Search.close_up_articles(edit self) {
   claim @best.price <= old @best.price
 
   var held = copy @choices
   var tidiest = copy @best, untried = stretches(@problem)
-  while untried.find_where(it => interruptions(run_pages(@best), it) > 0) is some(at) {
+  while untried.find_where(it => interruptions(run_pages(@best.pages), it) > 0) is some(at) {
     (choices, found) = @join(untried.remove(at), held) else continue
     held = choices
     @best = found
 
-    // Closing up one article may interrupt others, so the last plan isn't always the tidiest.
+    // Closing up one article may interrupt others, so the last layout isn't always the tidiest.
     if untidiness(@problem, @best) < untidiness(@problem, tidiest) { tidiest = copy @best }
   }
 
   @best = tidiest
 
   // A gap that can't be closed may still be narrowed. And a decision about a condition may have
-  // shifted articles further than an equally good plan would.
+  // shifted articles further than an equally good layout would.
   (price, inside, shifted) = untidiness(@problem, @best)
   if inside > 0 or (shifted > 0 and @problem.issue.has_conditions()) {
     slid = slide.tidiest_layout(@problem, @best.pages)
@@ -44,36 +44,34 @@ fn stretches(problem: Problem) -> List<Stretch> {
   whole + pairs
 }
 
-// Tries the stretch in one piece at each page near where it is, and returns the tidiest plan that's
-// as good as the best, with the choices that hold the stretch there.
-fn Search.join(edit self, stretch: Stretch, held: Choices) -> (Choices, Draft)? {
-  pages = run_pages(@best)
+// Tries the stretch in one piece at each page near where it is, and returns the tidiest layout
+// that's as good as the best, with the choices that hold the stretch there.
+fn Search.join(edit self, stretch: Stretch, held: Choices) -> (Choices, Layout)? {
+  pages = run_pages(@best.pages)
   span = stretch.last - stretch.first
-  var found = List<(Choices, Draft)>()
+  var found = List<(Choices, Layout)>()
   for start in pages[stretch.first] - 1..=pages[stretch.last] - span + 1 {
     if @tries_left == 0 { break }
     var choices = copy held
     choices.hold(Anchor { index: stretch.first, page: start })
     choices.hold(Anchor { index: stretch.last, page: start + span })
-    if @find_as_good(copy choices) is some(plan) { found.push((choices, plan)) }
+    if @find_as_good(copy choices) is some(layout) { found.push((choices, layout)) }
   }
 
-  found.min_by(((_, plan)) => untidiness(@problem, plan))
+  found.min_by(((_, layout)) => untidiness(@problem, layout))
 }
 
-fn Search.find_as_good(edit self, take choices: Choices) -> Draft? {
-  incumbent = copy @best
-  @best.price += 1
-  @good_enough = incumbent.price
-  _ = @explore(choices, @short_search_tries())
-  found = replace(edit @best, incumbent)
-  if found.price <= @good_enough { found } else { none }
+// Returns the first layout that a short search finds at no more than the best one's price.
+fn Search.find_as_good(edit self, take choices: Choices) -> Layout? {
+  var goal = Goal { aim: :as_good_as(@best.price) }
+  _ = @pursue(edit goal, choices, @short_search_tries())
+  goal.found?.layout
 }
 
 // Returns the page that each page of the run is on.
-fn run_pages(plan: Draft) -> List<Int> {
+fn run_pages(pages: [Content]) -> List<Int> {
   var found = List<Int>()
-  for at, content in plan.pages {
+  for at, content in pages {
     if content is :article(_) { found.push(at + 1) }
   }
 
@@ -85,9 +83,9 @@ fn interruptions(pages: [Int], stretch: Stretch) -> Int {
   (pages[stretch.last] - pages[stretch.first]) - (stretch.last - stretch.first)
 }
 
-// What the plan loses matters most, then the pages inside articles, and then the shifts.
-fn untidiness(problem: Problem, plan: Draft) -> (Int, Int, Int) {
-  pages = run_pages(plan)
+// What the layout loses matters most, then the pages inside articles, and then the shifts.
+fn untidiness(problem: Problem, layout: Layout) -> (Int, Int, Int) {
+  pages = run_pages(layout.pages)
   var inside = 0, shifted = 0
   for index, shown in problem.run {
     if shown.part > 0 {
@@ -97,5 +95,5 @@ fn untidiness(problem: Problem, plan: Draft) -> (Int, Int, Int) {
     shifted += (pages[index] - problem.pencilled[index]).abs()
   }
 
-  (plan.price, inside, shifted)
+  (layout.price, inside, shifted)
 }
