@@ -1,5 +1,7 @@
-// Judges whether a plan has a gap for an advertisement that it leaves out.
+// Finds the gaps that a plan has for the advertisements that it leaves out, and fills them.
+import ./choices { Problem }
 import ./plan { Plan, are_rivals, faces_competitor }
+import ./slide
 import ./spreads { spread_of }
 import ./standby { only_fills }
 
@@ -25,7 +27,7 @@ spec fn suits(plan: Plan, ad: Size, at: Int) -> Bool {
 }
 
 // Returns each advertisement that's left out, with each page that could be given to it.
-pub fn wasted(plan: Plan) -> List<(Size, Int)> {
+fn wasted(plan: Plan) -> List<(Size, Int)> {
   claim result.is_empty() == wastes_no_page(plan)
 
   var found = List<(Size, Int)>()
@@ -41,6 +43,26 @@ pub fn wasted(plan: Plan) -> List<(Size, Int)> {
   }
 
   found
+}
+
+// An unfinished search may leave an advertisement out and a page that suits it spare. This gives it
+// the page, and slides the pages together again, which may free one for another.
+pub fn fill_gaps(problem: Problem, take plan: Plan) -> Plan {
+  claim if succeeds {
+    result.issue == old plan.issue and result.is_color == old plan.is_color
+  }
+
+  claim if succeeds { wastes_no_page(result) }
+
+  loop {
+    (ad, page) = wasted(plan).min_by(((left_out, gap)) => {
+      problem.placement_among(plan.pages, left_out, gap).price - problem.price(left_out, none)
+    }) else return plan
+
+    var pages = copy plan.pages
+    pages[page - 1] = :ad(ad)
+    plan = Plan.checked(plan.issue, plan.is_color, slide.tidiest_layout(problem, pages).pages)
+  }
 }
 
 pub proof fn standby_wastes_no_page(filled: Plan, plan: Plan) {

@@ -1,6 +1,7 @@
+import ./issue { Ad, Issue, Sheet }
 import ./old_module { old_plan }
+import ./planner
 import ./samples
-import ./search
 
 // Writes each advertisement that's left out over each gap, and expects that to break a rule.
 fn expect_no_page_wasted(plan: Plan) {
@@ -22,9 +23,19 @@ test "neither plan has a gap for an advertisement that it leaves out, whatever t
     issue = samples.with_conditions(seed, issue, if seed % 3 == 0 { 0.5 } else { 0.0 })
     issue.standby = ["Tavor"]
     before = old_plan(issue)
-    for plan in [before] + [0, 4, 40, 100, 400].map(tries => search.improve(before, tries).plan) {
+    for plan in [before] + [0, 4, 40, 100, 400].map(tries => planner.improve(before, tries).plan) {
       expect_no_page_wasted(plan)
       expect_no_page_wasted(standby.place_in(plan))
     }
   }
+}
+
+test "an advertisement that was left out takes the gap that keeps most of its promises" {
+  ads: List<Ad> = [
+    Ad { advertiser: "Cafe", contracted: [:page(3)] },
+    Ad { advertiser: "Bank", contracted: [:back_cover] },
+  ]
+  before = old_plan(Issue { title: "T", sheets: [Sheet { pages: 4 }], ads })
+  plan = Plan.checked(before.issue, before.is_color, [:cover, :filler, :ad(0), :filler])
+  expect fill_gaps(Problem(before), plan).pages == [:cover, :filler, :ad(0), :ad(1)]
 }

@@ -6,8 +6,8 @@ import cli
 import io
 import ./issue { Issue, Mistake }
 import ./old_module
+import ./planner
 import ./report
-import ./search
 
 // Arranges an issue's articles and advertisements, and compares that with the old module's plan.
 data Options {
@@ -28,7 +28,7 @@ fn main() -> u8 {
     }
   }
 
-  outcome = search.improve(old_plan, options.tries) catch e {
+  outcome = planner.improve(old_plan, options.tries) catch e {
     return io.report(1, "flatplan: the search has a bug, since in its plan {e}")
   }
 

@@ -9,14 +9,12 @@ part tidy
 import random
 import ./choices { Anchor, Ban, Choices, Decision, Placement, Problem, separation, ties }
 import ./draft { Draft }
-import ./gaps { wastes_no_page }
-import ./issue { Condition, Issue }
+import ./gaps { fill_gaps, wastes_no_page }
+import ./issue { Condition }
 import ./layout { Layout }
 import ./matching { Matching }
 import ./plan { Content, Plan }
-import ./promises {
-  all_met, is_no_worse, is_plain_copy, loses_nothing, page_of, pages_and_contracts_lost, score,
-}
+import ./promises { all_met, loses_nothing, page_of, score }
 import ./slide
 import ./spreads { page_facing }
 
@@ -56,63 +54,8 @@ fn Goal.wants(self, price: Int) -> Bool {
   }
 }
 
-// It may use no port, such as the clock or fresh random numbers, so its plan depends only on these.
-pub fn improve(old_plan: Plan, tries: Size) -> Outcome uses nothing {
-  claim if succeeds {
-    result.plan.issue == old_plan.issue and result.plan.is_color == old_plan.is_color
-  }
-
-  claim if succeeds { score(result.plan) <= score(old_plan) }
-  claim if succeeds { is_no_worse(result.plan, old_plan) }
-  claim if succeeds { wastes_no_page(result.plan) }
-  claim if succeeds and loses_nothing(result.plan) { result.is_finished }
-
-  // Only a search of this issue, with its preferences, can say that it has finished.
-  claim if succeeds {
-    any search_from(searched, _, _) returned found {
-      searched.issue == old_plan.issue and identical(result, found)
-    }
-  }
-
-  // An unfinished search loses no page or contract that it would have kept without the preferences.
-  claim if succeeds
-      and old_plan.issue.has_preferences()
-      and not result.is_finished
-      and pages_and_contracts_lost(result.plan) != (0, 0) {
-    any improve(plain_old_plan, plain_tries) returned plain {
-      is_plain_copy(plain_old_plan, old_plan)
-        and plain_tries == tries
-        and pages_and_contracts_lost(result.plan) <= pages_and_contracts_lost(plain.plan)
-    }
-  }
-
-  outcome = search_from(old_plan, old_plan, tries)
-  if outcome.is_finished { return outcome }
-
-  // The tries may have gone on what matters less. So make the very plan that a plainer file would
-  // get, and if that's better, search again from there.
-  plain_issue = plainer_issue(outcome.plan) else return outcome
-  plain = improve(Plan.checked(plain_issue, old_plan.is_color, old_plan.pages), tries).plan
-  start = Plan.checked(old_plan.issue, old_plan.is_color, plain.pages)
-  proof promises.preferences_change_no_contract(plain, start)
-  if score(start) < score(outcome.plan) { search_from(old_plan, start, tries) } else { outcome }
-}
-
-// Deletes the preferences if they may have cost this plan a page or a contract, or else the
-// contracts if they may have cost it a page.
-fn plainer_issue(plan: Plan) -> Issue? {
-  lost = score(plan)
-  if plan.issue.has_preferences() and (lost.left_out > 0 or lost.contracted > 0) {
-    plan.issue.without_preferences()
-  } else if plan.issue.ads.any(ad => not ad.contracted.is_empty()) and lost.left_out > 0 {
-    plan.issue.without_contracts()
-  } else {
-    none
-  }
-}
-
 // Looks for a better plan than `start`. Shifts are measured from the old plan.
-fn search_from(old_plan: Plan, start: Plan, tries: Size) -> Outcome {
+pub fn search_from(old_plan: Plan, start: Plan, tries: Size) -> Outcome {
   claim if succeeds {
     result.plan.issue == old_plan.issue and result.plan.is_color == old_plan.is_color
   }
@@ -134,26 +77,6 @@ fn search_from(old_plan: Plan, start: Plan, tries: Size) -> Outcome {
   plan = fill_gaps(search.problem, tidied)
   if score(plan) > score(start) { panic("the search only accepts a plan with a lower price") }
   Outcome { plan, is_finished: is_covered or score(plan) == all_met }
-}
-
-// An unfinished search may leave an advertisement out and a page that suits it spare. This gives it
-// the page, and slides the pages together again, which may free one for another.
-fn fill_gaps(problem: Problem, take plan: Plan) -> Plan {
-  claim if succeeds {
-    result.issue == old plan.issue and result.is_color == old plan.is_color
-  }
-
-  claim if succeeds { wastes_no_page(result) }
-
-  loop {
-    (ad, page) = gaps.wasted(plan).min_by(((left_out, gap)) => {
-      problem.placement_among(plan.pages, left_out, gap).price - problem.price(left_out, none)
-    }) else return plan
-
-    var pages = copy plan.pages
-    pages[page - 1] = :ad(ad)
-    plan = Plan.checked(plan.issue, plan.is_color, slide.tidiest_layout(problem, pages).pages)
-  }
 }
 
 fn Search.new(old_plan: Plan, start: Plan, tries: Size) -> Search {

@@ -2,6 +2,7 @@ import ./issue { Ad, Article, Issue, Position, Sheet }
 import ./model
 import ./names { Name }
 import ./old_module { old_plan }
+import ./planner { improve }
 import ./promises { Score }
 import ./samples
 
@@ -537,16 +538,6 @@ test "ten or eleven color advertisements all run, though each is promised to fac
   }
 
   expect score(improve(old_plan(issue), 5000).plan).left_out == 0
-}
-
-test "an advertisement that was left out takes the gap that keeps most of its promises" {
-  ads: List<Ad> = [
-    Ad { advertiser: "Cafe", contracted: [:page(3)] },
-    Ad { advertiser: "Bank", contracted: [:back_cover] },
-  ]
-  before = old_plan(Issue { title: "T", sheets: [Sheet { pages: 4 }], ads })
-  plan = Plan.checked(before.issue, before.is_color, [:cover, :filler, :ad(0), :filler])
-  expect fill_gaps(Problem(before), plan).pages == [:cover, :filler, :ad(0), :ad(1)]
 }
 
 test "writing preferences into an issue costs no page or contract, whatever the tries" {

@@ -5,7 +5,7 @@ import ./names { Name }
 import ./old_module { old_plan }
 import ./promises
 import ./samples
-import ./search
+import ./planner
 
 // Takes and returns pages 2 to 4. Tavor is booked, and competes with Carmel, as Carmel does with
 // Gilboa.
@@ -73,7 +73,7 @@ test "both plans are filled as by hand, and what's unmet stays the same" (seed: 
   standby = List.filled_by(rng.below(12), _ => names[rng.below(names.size)])
 
   (without, first_gaps) = (old_plan(bare), old_plan(Issue { ..bare, standby }))
-  searched = (search.improve(without, 20).plan, search.improve(first_gaps, 20).plan)
+  searched = (planner.improve(without, 20).plan, planner.improve(first_gaps, 20).plan)
   for (plain, plan) in [(without, first_gaps), searched] {
     expect plan.pages == plain.pages
 
