@@ -1,41 +1,53 @@
-// Finds a plan that keeps more promises than the old module's, by backtracking.
+// One search for a better plan than a given one, by backtracking.
 //
 // Each try makes a Draft from the choices that are still open. If the place of an advertisement or
 // an article in the draft won't do, the search takes a decision about it and redrafts the rest
 // around that. When that leads to nothing better than the best plan so far, it comes back, rules
-// the decision out, and goes on.
+// the decision out, and goes on. src/branching.stet picks the decisions.
+//
+// The best layout then has its articles closed up, in src/tidy.stet, and its gaps filled, in
+// src/gaps.stet.
 part tidy
 
 import random
-import ./choices { Anchor, Ban, Choices, Decision, Placement, Problem, separation, ties }
+import ./branching { DeadEnds, Subject, next_decision }
+import ./choices { Choices, Decision, Placement, Problem }
 import ./draft { Draft }
 import ./gaps { fill_gaps, wastes_no_page }
-import ./issue { Condition }
-import ./layout { Layout }
+import ./layout { Layout, run_pages }
 import ./matching { Matching }
-import ./plan { Content, Plan }
+import ./plan { Plan }
 import ./promises { all_met, loses_nothing, page_of, score }
 import ./slide
-import ./spreads { page_facing }
 
 pub data Outcome {
   plan: Plan,
   is_finished: Bool,  // False if the tries ran out while a better plan was still possible.
 }
 
-// What a decision is about.
-type Subject = ad(Size) | article(Size)
+// How to search. An issue has one method throughout, and each column changes which plan it gets.
+// - `narrows`: A draft knows nothing of conditions, so each try first closes the choices that can't
+//   go with them.
+// - `recalls_dead_ends`: What led to a dead end is decided first from then on, which settles a
+//   clash between conditions early. Advertisements alone are ordered well enough without that.
+// - `undoes_shifts`: A decision about a condition may shift articles further than an equally good
+//   layout would, so closing up slides them back even if none is interrupted.
+table Method      | narrows: Bool | recalls_dead_ends: Bool | undoes_shifts: Bool {
+  promises_only   | false         | false                   | false
+  with_conditions | true          | true                    | true
+}
 
 // The seed is fixed, so that an issue always gets the same plan.
 type Search {
   problem: Problem,
+  method: Method,
   choices: Choices,    // before any decision
   matching: Matching,  // solved for those choices, as a head start for each search
   best: Layout,
   keepable: List<Decision>,  // the best layout's placements, of which a short search keeps some
   tries_left: Size,
   rng: random.Rng = random.new(0),
-  dead_ends: List<Subject> = [],  // what was decided just before each, with the latest last
+  dead_ends: DeadEnds = DeadEnds {},
 }
 
 // What one round of backtracking looks for, and the last that it has found.
@@ -95,7 +107,8 @@ fn Search.new(old_plan: Plan, start: Plan, tries: Size) -> Search {
   choices = Choices(problem)
   var matching = Matching(draft.table_size(problem))
   _ = Draft.cheapest(problem, choices, edit matching)
-  Search { problem, choices, matching, best, keepable, tries_left: tries }
+  method: Method = if problem.issue.has_conditions() { :with_conditions } else { :promises_only }
+  Search { problem, method, choices, matching, best, keepable, tries_left: tries }
 }
 
 // Takes each advertisement's placement, which is none if it's left out.
@@ -170,13 +183,13 @@ fn Search.backtrack(
 ) -> Bool {
   while @tries_left > 0 {
     @tries_left -= 1
-    if @problem.issue.has_conditions() { choices.narrow(@problem) }
+    if @method.narrows { choices.narrow(@problem) }
     hoped = @promising_draft(goal, choices, edit matching) else {
-      if last_decided is some(subject) { @note_dead_end(subject) }
+      if @method.recalls_dead_ends and last_decided is some(subject) { @dead_ends.note(subject) }
       return true
     }
 
-    (subject, decision) = @next_decision(choices, hoped) else {
+    (subject, decision) = next_decision(@problem, choices, hoped, @dead_ends, edit @rng) else {
       goal.found = Found { layout: hoped.layout(@problem), placements: hoped.placements }
       return true
     }
@@ -197,118 +210,4 @@ fn Search.backtrack(
 fn Search.promising_draft(self, goal: Goal, choices: Choices, edit matching: Matching) -> Draft? {
   hoped = try Draft.cheapest(@problem, choices, edit matching)
   if goal.wants(hoped.price) { hoped } else { none }
-}
-
-// An issue with no conditions does well enough without this, which would change the plan it gets.
-fn Search.note_dead_end(edit self, subject: Subject) {
-  if not @problem.issue.has_conditions() { return }
-  @dead_ends.retain(it => it != subject)
-  @dead_ends.push(subject)
-}
-
-// What led to a dead end most lately is decided first, and so ranks lowest. Otherwise one clash
-// would be found again under every choice about the things that have nothing to do with it.
-fn rank(dead_ends: [Subject], subject: Subject) -> Int {
-  at = dead_ends.find(subject) else return dead_ends.size
-  dead_ends.size - 1 - at
-}
-
-// Returns none if the draft is a real plan.
-fn Search.next_decision(edit self, choices: Choices, hoped: Draft) -> (Subject, Decision)? {
-  var found = article_decisions(@problem, choices, hoped)
-  if ad_decision(@problem, choices, hoped, @dead_ends, edit @rng) is some(it) {
-    found.insert(0, it)
-  }
-
-  found.min_by(((subject, _)) => rank(@dead_ends, subject))
-}
-
-// Returns a decision for each place where the draft misses a condition that it hasn't given up.
-fn article_decisions(
-  problem: Problem,
-  choices: Choices,
-  hoped: Draft,
-) -> List<(Subject, Decision)> {
-  pages = run_pages(hoped.pages)
-  var found = List<(Subject, Decision)>()
-  for index, shown in problem.run {
-    for wish in choices.undecided {
-      if wish.article == shown.article and misses(problem, pages, index, wish.condition) {
-        found.push((:article(shown.article), :meet(wish)))
-      }
-    }
-
-    if choices.insisted[shown.article].any(it => misses(problem, pages, index, it)) {
-      found.push((:article(shown.article), split(problem, Anchor { index, page: pages[index] })))
-    }
-  }
-
-  found
-}
-
-// True if this page of the run is in the wrong place, or is parted from a next one that's tied to
-// it.
-fn misses(problem: Problem, pages: [Int], index: Size, condition: Condition) -> Bool {
-  if not problem.suits(condition, problem.run[index], pages[index]) { return true }
-  problem.run.get(index + 1) is some(next)
-    and ties(condition, next)
-    and pages[index + 1] > pages[index] + 1
-}
-
-// Cuts a window in two where a draft has gone wrong, and takes the side that was pencilled. Both
-// sides have a page, since either end of a narrowed window keeps the conditions.
-fn split(problem: Problem, wrong: Anchor) -> Decision {
-  if problem.pencilled[wrong.index] <= wrong.page { return :at_latest(wrong) }
-  :at_earliest(Anchor { ..wrong, page: wrong.page + 1 })
-}
-
-// Picks an advertisement whose place in the draft won't do.
-fn ad_decision(
-  problem: Problem,
-  choices: Choices,
-  hoped: Draft,
-  dead_ends: [Subject],
-  edit rng: random.Rng,
-) -> (Subject, Decision)? {
-  var doubtful = List<(Size, Placement)>()
-  for ad, placed in hoped.placements {
-    placement = placed else continue
-    if not holds_up(problem, hoped, ad, placement) { doubtful.push((ad, placement)) }
-  }
-
-  // A dead end shows soonest where there are few other placements as good. The noise keeps the
-  // short searches from all making the same mistake.
-  var leeway = List.filled_by(problem.issue.ads.size, _ => rng.between(1, 4))
-  for (ad, placement) in doubtful {
-    leeway[ad] *= choices.count_as_good(problem, ad, placement.price)
-  }
-
-  doubtful.sort_by(((ad, _)) => (rank(dead_ends, :ad(ad)), leeway[ad]))
-
-  // If several count on facing the same page, decide who gets it before deciding where it goes.
-  // Otherwise that contest would be fought again on every page that the article could shift to.
-  for (ad, placement) in doubtful {
-    anchor = placement.faces else continue
-    if hoped.placements.count(it => it?.faces?.index == anchor.index) > 1 {
-      return (:ad(ad), :face(ad, anchor.index))
-    }
-  }
-
-  (ad, placement) = try doubtful.first()
-  if placement.faces is not none { return (:ad(ad), :place(ad, placement)) }
-
-  // It counts on no article, so it's only in doubt because it faces a competitor.
-  across = page_facing(placement.page, problem.page_count()) else panic("it faces a page")
-  :ad(rival) = hoped.pages[across - 1] else panic("it faces an advertisement")
-  ban = Ban { page: across, ads: [rival] }
-  (:ad(ad), separation(problem, ban, Ban { page: placement.page, ads: [ad] }))
-}
-
-fn holds_up(problem: Problem, hoped: Draft, ad: Size, placement: Placement) -> Bool {
-  across = page_facing(placement.page, problem.page_count()) else return true
-  match hoped.pages[across - 1] {
-    :ad(other) => placement.faces is none and not problem.rivals[ad][other]
-    :article(shown) => not (placement.faces is some(anchor) and problem.run[anchor.index] != shown)
-    :cover | :standby(_) | :filler => placement.faces is none
-  }
 }

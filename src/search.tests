@@ -2,6 +2,7 @@ import ./issue { Ad, Article, Issue, Position, Sheet }
 import ./model
 import ./names { Name }
 import ./old_module { old_plan }
+import ./plan { Content }
 import ./planner { improve }
 import ./promises { Score }
 import ./samples

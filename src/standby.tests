@@ -3,9 +3,9 @@ import ./conditions
 import ./issue { Ad, Sheet }
 import ./names { Name }
 import ./old_module { old_plan }
+import ./planner
 import ./promises
 import ./samples
-import ./planner
 
 // Takes and returns pages 2 to 4. Tavor is booked, and competes with Carmel, as Carmel does with
 // Gilboa.

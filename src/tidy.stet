@@ -23,10 +23,9 @@ fn Search.close_up_articles(edit self) {
 
   @best = tidiest
 
-  // A gap that can't be closed may still be narrowed. And a decision about a condition may have
-  // shifted articles further than an equally good layout would.
+  // A gap that can't be closed may still be narrowed.
   (price, inside, shifted) = untidiness(@problem, @best)
-  if inside > 0 or (shifted > 0 and @problem.issue.has_conditions()) {
+  if inside > 0 or (shifted > 0 and @method.undoes_shifts) {
     slid = slide.tidiest_layout(@problem, @best.pages)
     if untidiness(@problem, slid) < (price, inside, shifted) { @best = slid }
   }
@@ -53,8 +52,8 @@ fn Search.join(edit self, stretch: Stretch, held: Choices) -> (Choices, Layout)?
   for start in pages[stretch.first] - 1..=pages[stretch.last] - span + 1 {
     if @tries_left == 0 { break }
     var choices = copy held
-    choices.hold(Anchor { index: stretch.first, page: start })
-    choices.hold(Anchor { index: stretch.last, page: start + span })
+    choices.hold(choices.Anchor { index: stretch.first, page: start })
+    choices.hold(choices.Anchor { index: stretch.last, page: start + span })
     if @find_as_good(copy choices) is some(layout) { found.push((choices, layout)) }
   }
 
@@ -66,16 +65,6 @@ fn Search.find_as_good(edit self, take choices: Choices) -> Layout? {
   var goal = Goal { aim: :as_good_as(@best.price) }
   _ = @pursue(edit goal, choices, @short_search_tries())
   goal.found?.layout
-}
-
-// Returns the page that each page of the run is on.
-fn run_pages(pages: [Content]) -> List<Int> {
-  var found = List<Int>()
-  for at, content in pages {
-    if content is :article(_) { found.push(at + 1) }
-  }
-
-  found
 }
 
 // Counts the other pages that lie inside a stretch.
