@@ -1,9 +1,10 @@
 // Picks the decision that the search takes next, from the faults of a draft.
 import random
-import ./choices { Anchor, Ban, Choices, Decision, Placement, Problem, separation, ties }
+import ./choices { Ban, Choices, Decision, separation }
 import ./draft { Draft }
 import ./issue { Condition }
 import ./layout { run_pages }
+import ./problem { Anchor, Placement, Problem, ties }
 import ./spreads { page_facing }
 
 // What a decision is about.

@@ -1,130 +1,11 @@
-// The placements that are still open to each advertisement, and what each would cost in promises.
+// What's still open in a search: the placements of each advertisement, and the pages that each page
+// of an article can be shifted to. Taking a decision or ruling it out closes some of them.
 part narrowing
 
 import ./conditions { Preference }
-import ./issue { Ad, Condition, Issue }
-import ./plan { ArticlePage, Content, Plan }
-import ./promises { Score, Spot }
+import ./issue { Condition }
+import ./problem { Anchor, Placement, Problem, ties }
 import ./spreads { is_right_page, page_facing }
-
-// Turns a Score into one number that sorts the same way. An advertiser's preference costs 1.
-pub data Prices { article_preferred: Int, contracted: Int, left_out: Int }
-
-pub fn Prices.new(issue: Issue) -> Prices {
-  article_preferred = issue.ads.sum(ad => ad.preferred.size) + 1
-  contracted = article_preferred * (issue.articles.sum(article => article.preferred.size) + 1)
-  Prices {
-    article_preferred,
-    contracted,
-    left_out: contracted * (issue.ads.sum(ad => ad.contracted.size) + 1),
-  }
-}
-
-pub fn Prices.of(self, score: Score) -> Int {
-  score.left_out * @left_out
-    + score.contracted * @contracted
-    + score.article_preferred * @article_preferred
-    + score.preferred
-}
-
-// What stays the same throughout a search.
-pub data Problem {
-  issue: Issue,
-  is_color: List<Bool>,
-  prices: Prices,
-  run: List<ArticlePage>,    // the pages of all the articles, in reading order
-  pencilled: List<Int>,      // where the editor put each page of the run
-  rivals: List<List<Bool>>,  // whether each pair of advertisements competes
-
-  page_prices: List<List<Int>> = [],  // for each advertisement on each page, if it faces nothing
-  savings: List<List<Int>> = [],      // what comes off that for facing each page of the run
-}
-
-pub fn Problem.new(plan: Plan) -> Problem {
-  var run = List<ArticlePage>(), pencilled = List<Int>()
-  for at, content in plan.pages {
-    :article(shown) = content else continue
-    run.push(shown)
-    pencilled.push(at + 1)
-  }
-
-  ad_count = plan.issue.ads.size
-  rivals = List.filled_by(ad_count, ad => {
-    List.filled_by(ad_count, other => plan.issue.are_competitors(ad, other))
-  })
-
-  var problem = Problem {
-    issue: plan.issue,
-    is_color: plan.is_color,
-    prices: Prices.new(plan.issue),
-    run,
-    pencilled,
-    rivals,
-  }
-
-  for ad in 0..ad_count {
-    page_prices = List.filled_by(plan.pages.size, at => {
-      problem.price(ad, Spot { page: at + 1, facing: none })
-    })
-
-    // A promise is about either the page or what it faces, so any page gives the same savings.
-    savings = problem.run.map(shown => {
-      page_prices[1] - problem.price(ad, Spot { page: 2, facing: shown.article })
-    })
-
-    problem.page_prices.push(page_prices)
-    problem.savings.push(savings)
-  }
-
-  problem
-}
-
-pub fn Problem.page_count(self) -> Int { @is_color.size }
-
-pub fn Problem.has_color_for(self, ad: Size, page: Int) -> Bool {
-  @is_color[page - 1] or not @issue.ads[ad].color
-}
-
-// Returns the price of the promises that an advertisement loses at a spot, or by being left out.
-pub fn Problem.price(self, ad: Size, spot: Spot?) -> Int {
-  booked = @issue.ads[ad]
-  at = spot else return @prices.of(Score {
-    left_out: 1,
-    contracted: booked.contracted.size,
-    article_preferred: 0,
-    preferred: booked.preferred.size,
-  })
-
-  @prices.of(Score {
-    left_out: 0,
-    contracted: booked.contracted.count(position => not at.meets(position, @issue, @page_count())),
-    article_preferred: 0,
-    preferred: booked.preferred.count(position => not at.meets(position, @issue, @page_count())),
-  })
-}
-
-// Says that the page of the run at this index has to be printed on `page`.
-pub data Anchor { index: Size, page: Int }
-
-// A page for an advertisement. If the price counts on facing an article, `faces` holds it there.
-pub data Placement { page: Int, faces: Anchor?, price: Int }
-
-fn Problem.placement(self, ad: Size, page: Int, faces: Anchor?) -> Placement {
-  saving = if faces is some(anchor) { @savings[ad][anchor.index] } else { 0 }
-  Placement { page, faces, price: @page_prices[ad][page - 1] - saving }
-}
-
-// Returns the placement that an advertisement has on one page of a plan.
-pub fn Problem.placement_among(self, pages: [Content], ad: Size, page: Int) -> Placement {
-  if page_facing(page, pages.size) is some(across)
-      and pages[across - 1] is :article(shown)
-      and @run.find(shown) is some(index)
-      and @savings[ad][index] > 0 {
-    return @placement(ad, page, Anchor { index, page: across })
-  }
-
-  @placement(ad, page, none)
-}
 
 // The pages that one page of the run can still be shifted to. Page n is at index n - 1 of `suits`.
 pub data Window { first: Int, last: Int, suits: List<Bool> }

@@ -1,6 +1,7 @@
-import ./issue { Article, Sheet }
+import ./issue { Ad, Article, Issue, Sheet }
 import ./model
 import ./old_module { old_plan }
+import ./promises { Spot }
 import ./samples
 
 // Pages 1, 4, 5 and 8 are in color, and three pages are spare.
@@ -150,31 +151,4 @@ test "parting competitors rules out no pair that may share the spread" (seed: u3
       expect right.ads.all(a => left.ads.all(b => a == b or model.are_rivals(issue, a, b)))
     }
   }
-}
-
-test "prices sort as scores do" {
-  ad = Ad {
-    advertiser: "M",
-    contracted: [:left_page, :front_half],
-    preferred: [:page(3), :page(5)],
-  }
-
-  var issue = problem_of([ad]).issue
-  issue.articles[0].preferred = [:color, :unbroken]
-  prices = Prices(issue)
-  first = Score {
-    left_out: each(0..2),
-    contracted: each(0..3),
-    article_preferred: each(0..3),
-    preferred: each(0..3),
-  }
-
-  second = Score {
-    left_out: each(0..2),
-    contracted: each(0..3),
-    article_preferred: each(0..3),
-    preferred: each(0..3),
-  }
-
-  expect (prices.of(first) < prices.of(second)) == (first < second)
 }

@@ -3,11 +3,12 @@
 // It overlooks three things: competitors may meet in it, an advertisement may count on facing an
 // article that isn't across from it, and an article may miss a condition. So no real plan with the
 // same choices is cheaper than a draft, and a draft that has no such fault is the best of them.
-import ./choices { Choices, Placement, Problem }
+import ./choices { Choices }
 import ./conditions { is_met }
 import ./layout { Layout }
 import ./matching { Costs, Matching }
 import ./plan { Content }
+import ./problem { Placement, Problem }
 import ./promises { Spot }
 import ./spreads { page_facing }
 

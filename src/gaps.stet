@@ -1,6 +1,6 @@
 // Finds the gaps that a plan has for the advertisements that it leaves out, and fills them.
-import ./choices { Problem }
 import ./plan { Plan, are_rivals, faces_competitor }
+import ./problem { Problem }
 import ./slide
 import ./spreads { spread_of }
 import ./standby { only_fills }

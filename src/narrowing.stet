@@ -1,28 +1,5 @@
 // Closes the choices that can't go with the articles' conditions.
-//
-// The search takes a condition a page at a time. It's met if each of the article's pages is on a
-// page that suits it, and each one that it ties comes right after the one before.
 part of choices
-
-pub fn Problem.suits(self, condition: Condition, shown: ArticlePage, page: Int) -> Bool {
-  match condition {
-    :color => @is_color[page - 1]
-    :unbroken => true
-    :full_spread =>
-      shown.part > 0 or (is_right_page(page) and @issue.articles[shown.article].pages > 1)
-    :left_page => shown.part > 0 or not is_right_page(page)
-    :right_page => shown.part > 0 or is_right_page(page)
-    :page(number) => shown.part > 0 or page == number
-  }
-}
-
-pub fn ties(condition: Condition, shown: ArticlePage) -> Bool {
-  match condition {
-    :unbroken => shown.part > 0
-    :full_spread => shown.part == 1
-    :color | :left_page | :right_page | :page(_) => false
-  }
-}
 
 fn Choices.insist(edit self, problem: Problem, article: Size, condition: Condition) {
   @insisted[article].push(condition)

@@ -11,12 +11,13 @@ part tidy
 
 import random
 import ./branching { DeadEnds, Subject, next_decision }
-import ./choices { Choices, Decision, Placement, Problem }
+import ./choices { Choices, Decision }
 import ./draft { Draft }
 import ./gaps { fill_gaps, wastes_no_page }
 import ./layout { Layout, run_pages }
 import ./matching { Matching }
 import ./plan { Plan }
+import ./problem { Anchor, Placement, Problem }
 import ./promises { all_met, loses_nothing, page_of, score }
 import ./slide
 

@@ -3,10 +3,10 @@
 // The advertisements keep their order, as the articles do. So all that matters about the spreads so
 // far is how many of each they hold and what an unfinished article has lost, and only the cheapest
 // way to each such state is kept.
-import ./choices { Problem, ties }
 import ./issue { Condition }
 import ./layout { Layout }
 import ./plan { Content }
+import ./problem { Problem, ties }
 import ./promises { Spot }
 
 // How many of the advertisements, and of the pages of the run, have been laid. A preference

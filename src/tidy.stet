@@ -52,8 +52,8 @@ fn Search.join(edit self, stretch: Stretch, held: Choices) -> (Choices, Layout)?
   for start in pages[stretch.first] - 1..=pages[stretch.last] - span + 1 {
     if @tries_left == 0 { break }
     var choices = copy held
-    choices.hold(choices.Anchor { index: stretch.first, page: start })
-    choices.hold(choices.Anchor { index: stretch.last, page: start + span })
+    choices.hold(Anchor { index: stretch.first, page: start })
+    choices.hold(Anchor { index: stretch.last, page: start + span })
     if @find_as_good(copy choices) is some(layout) { found.push((choices, layout)) }
   }
 
