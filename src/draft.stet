@@ -10,7 +10,6 @@ import ./matching { Costs, Matching }
 import ./plan { Content }
 import ./problem { Placement, Problem }
 import ./promises { Spot }
-import ./spreads { page_facing }
 
 pub data Draft {
   pages: List<Content>,
@@ -84,21 +83,16 @@ pub fn Draft.cheapest(problem: Problem, choices: Choices, edit matching: Matchin
 // preference that was given up may be met after all.
 pub fn Draft.layout(self, problem: Problem) -> Layout {
   var total = 0
-  for ad, placed in @placements { total += problem.price(ad, placed.map(it => @spot(it.page))) }
+  for ad, placed in @placements {
+    total += problem.price(ad, placed.map(it => Spot.among(@pages, it.page)))
+  }
+
   for article, asked in problem.issue.articles {
     missed = asked.preferred.count(it => not is_met(problem.is_color, @pages, article, it))
     total += missed * problem.prices.article_preferred
   }
 
   Layout { pages: @pages, price: total }
-}
-
-fn Draft.spot(self, page: Int) -> Spot {
-  if page_facing(page, @pages.size) is some(across) and @pages[across - 1] is :article(shown) {
-    Spot { page, facing: shown.article }
-  } else {
-    Spot { page, facing: none }
-  }
 }
 
 pub fn table_size(problem: Problem) -> Size { problem.issue.ads.size + problem.page_count() - 1 }

@@ -218,6 +218,12 @@ fn check_requirements(issue: Issue, is_color: [Bool], pages: [Content]) {
   }
 }
 
+// Returns the other page of this one's spread and what it shows, if that's an article.
+pub fn article_across(pages: [Content], page: Int) -> (Int, ArticlePage)? {
+  across = try page_facing(page, pages.size)
+  if pages[across - 1] is :article(shown) { (across, shown) } else { none }
+}
+
 // Returns the numbers of the pages that an article is on.
 pub fn Plan.pages_of_article(self, article: Size) -> List<Int> {
   claim result == range_list(1, @pages.size + 1).filter(page => @is_on_page(article, page))

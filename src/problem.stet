@@ -1,9 +1,10 @@
 // An issue as the search sees it: its articles as one run of pages, which pages their conditions
 // allow, and the price in promises of each place that an advertisement could have.
 import ./issue { Condition, Issue }
-import ./plan { ArticlePage, Content, Plan }
+import ./layout { run_pages }
+import ./plan { ArticlePage, Content, Plan, article_across }
 import ./promises { Score, Spot }
-import ./spreads { is_right_page, page_facing }
+import ./spreads { is_right_page }
 
 // Turns a Score into one number that sorts the same way. An advertiser's preference costs 1.
 pub data Prices { article_preferred: Int, contracted: Int, left_out: Int }
@@ -39,13 +40,6 @@ pub data Problem {
 }
 
 pub fn Problem.new(plan: Plan) -> Problem {
-  var run = List<ArticlePage>(), pencilled = List<Int>()
-  for at, content in plan.pages {
-    :article(shown) = content else continue
-    run.push(shown)
-    pencilled.push(at + 1)
-  }
-
   ad_count = plan.issue.ads.size
   rivals = List.filled_by(ad_count, ad => {
     List.filled_by(ad_count, other => plan.issue.are_competitors(ad, other))
@@ -55,8 +49,8 @@ pub fn Problem.new(plan: Plan) -> Problem {
     issue: plan.issue,
     is_color: plan.is_color,
     prices: Prices.new(plan.issue),
-    run,
-    pencilled,
+    run: plan.pages.filter_map(it => if it is :article(shown) { shown } else { none }),
+    pencilled: run_pages(plan.pages),
     rivals,
   }
 
@@ -114,8 +108,7 @@ pub fn Problem.placement(self, ad: Size, page: Int, faces: Anchor?) -> Placement
 
 // Returns the placement that an advertisement has on one page of a plan.
 pub fn Problem.placement_among(self, pages: [Content], ad: Size, page: Int) -> Placement {
-  if page_facing(page, pages.size) is some(across)
-      and pages[across - 1] is :article(shown)
+  if article_across(pages, page) is some((across, shown))
       and @run.find(shown) is some(index)
       and @savings[ad][index] > 0 {
     return @placement(ad, page, Anchor { index, page: across })

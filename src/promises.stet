@@ -2,8 +2,8 @@
 import ./conditions
 import ./issue { Ad, Issue, Position, has_no_repeats, only_lacks_preferences }
 import ./names { Name }
-import ./plan { Plan }
-import ./spreads { is_right_page, page_facing, spread_of }
+import ./plan { Content, Plan, article_across }
+import ./spreads { is_right_page, spread_of }
 import ./standby { only_fills }
 
 // `ad` is an index into the issue's advertisements.
@@ -88,6 +88,10 @@ spec fn Unmet.sizes(self) -> Losses {
 // Where an advertisement is. `facing` is the index of the article across the spread, if any.
 pub data Spot { page: Int, facing: Size? }
 
+pub fn Spot.among(pages: [Content], page: Int) -> Spot {
+  Spot { page, facing: article_across(pages, page).map(((_, shown)) => shown.article) }
+}
+
 pub fn Spot.meets(self, position: Position, issue: Issue, page_count: Int) -> Bool {
   match position {
     :back_cover => @page == page_count
@@ -109,13 +113,7 @@ fn honors(plan: Plan, promise: Promise) -> Bool {
   claim result == is_honored(plan, promise.ad, promise.position)
 
   page = page_of(plan, promise.ad) else return false
-  var spot = Spot { page, facing: none }
-  if page_facing(page, plan.pages.size) is some(across)
-      and plan.pages[across - 1] is :article(shown) {
-    spot.facing = shown.article
-  }
-
-  spot.meets(promise.position, plan.issue, plan.pages.size)
+  Spot.among(plan.pages, page).meets(promise.position, plan.issue, plan.pages.size)
 }
 
 pub fn unmet(plan: Plan) -> Unmet {
