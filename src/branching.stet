@@ -47,9 +47,10 @@ fn article_decisions(
   pages = run_pages(hoped.pages)
   var found = List<(Subject, Decision)>()
   for index, shown in problem.run {
-    for wish in choices.undecided {
-      if wish.article == shown.article and misses(problem, pages, index, wish.condition) {
-        found.push((:article(shown.article), :meet(wish)))
+    for preference in choices.undecided {
+      if preference.article == shown.article
+          and misses(problem, pages, index, preference.condition) {
+        found.push((:article(shown.article), :meet(preference)))
       }
     }
 
@@ -64,7 +65,7 @@ fn article_decisions(
 // True if this page of the run is in the wrong place, or is parted from a next one that's tied to
 // it.
 fn misses(problem: Problem, pages: [Int], index: Size, condition: Condition) -> Bool {
-  if not problem.suits(condition, problem.run[index], pages[index]) { return true }
+  if not problem.allows(condition, problem.run[index], pages[index]) { return true }
   problem.run.get(index + 1) is some(next)
     and ties(condition, next)
     and pages[index + 1] > pages[index] + 1

@@ -2,15 +2,19 @@
 // of an article can be shifted to. Taking a decision or ruling it out closes some of them.
 part narrowing
 
-import ./conditions { Preference }
+import ./conditions { ArticlePreference }
 import ./issue { Condition }
 import ./problem { Anchor, Placement, Problem, ties }
 import ./spreads { is_right_page, page_facing }
 
-// The pages that one page of the run can still be shifted to. Page n is at index n - 1 of `suits`.
-pub data Window { first: Int, last: Int, suits: List<Bool> }
+// The pages that one page of the run can still be shifted to.
+pub data Window {
+  first: Int,
+  last: Int,
+  has_page: List<Bool>,  // Page n is at index n - 1.
+}
 
-pub fn Window.has(self, page: Int) -> Bool { @first <= page <= @last and @suits[page - 1] }
+pub fn Window.has(self, page: Int) -> Bool { @first <= page <= @last and @has_page[page - 1] }
 
 // An advertisement may have any of these pages, and may count on facing any of these pages of the
 // run from there. A thick issue has millions of such placements, and the search keeps a copy of its
@@ -26,7 +30,7 @@ pub type Choices {
   pub readonly is_placed: List<Bool>,  // One that isn't placed yet may also be left out.
   pub readonly windows: List<Window>,  // for each page of the run
   faceable: List<Window>,  // the part of each window where an advertisement may count on facing it
-  pub readonly undecided: List<Preference>,
+  pub readonly undecided: List<ArticlePreference>,
   given_up: Size,  // how many of the articles' preferences are counted as lost
   pub readonly insisted: List<List<Condition>>,  // for each article
   is_tied: List<Bool>,  // whether each page of the run has to come right after the one before
@@ -34,11 +38,11 @@ pub type Choices {
 
 pub fn Choices.new(problem: Problem) -> Choices {
   spare_pages = problem.page_count() - 1 - problem.run.size
-  suits = List.filled(problem.page_count(), true)
+  has_page = List.filled(problem.page_count(), true)
   windows = List.filled_by(problem.run.size, at => Window {
     first: at + 2,
     last: at + 2 + spare_pages,
-    suits,
+    has_page,
   })
 
   var choices = Choices {
@@ -54,7 +58,9 @@ pub fn Choices.new(problem: Problem) -> Choices {
 
   for article, asked in problem.issue.articles {
     for condition in asked.required { choices.insist(problem, article, condition) }
-    for condition in asked.preferred { choices.undecided.push(Preference { article, condition }) }
+    for condition in asked.preferred {
+      choices.undecided.push(ArticlePreference { article, condition })
+    }
   }
 
   choices
@@ -111,7 +117,7 @@ pub type Decision =
   | separate(ban: Ban, otherwise: Ban)  // Every plan keeps at least one of these bans.
   | at_latest(Anchor)                   // This page of the run is on that page or an earlier one.
   | at_earliest(Anchor)
-  | meet(Preference)
+  | meet(ArticlePreference)
 
 // Parts two competitors who are on the two pages of a spread, along with the rest of their trade.
 // Parting only those two would let each of the others take the same page in turn.
@@ -163,7 +169,7 @@ pub fn Choices.rule_out(edit self, decision: Decision) {
   }
 }
 
-fn Choices.settle(edit self, preference: Preference) {
+fn Choices.settle(edit self, preference: ArticlePreference) {
   _ = @undecided.remove(@undecided.find(preference) else panic("it's only decided once"))
 }
 

@@ -77,7 +77,7 @@ fn is_of(content: Content, article: Size) -> Bool {
 }
 
 // `article` is an index into the issue's articles.
-pub data Preference { article: Size, condition: Condition }
+pub data ArticlePreference { article: Size, condition: Condition }
 
 // Counts the preferences that the first `article_count` articles lose.
 pub spec fn count_unmet(plan: Plan, article_count: Int) -> Int {
@@ -93,11 +93,11 @@ spec fn count_missed(plan: Plan, article: Int) -> Int {
   preferred.count(condition => not meets(plan.is_color, plan.pages, article, condition))
 }
 
-pub fn unmet_preferences(plan: Plan) -> List<Preference> {
+pub fn unmet_preferences(plan: Plan) -> List<ArticlePreference> {
   // Each preference is either met or listed, and never both.
   claim every article, asked in plan.issue.articles {
     every condition in asked.preferred {
-      result.has(Preference { article, condition })
+      result.has(ArticlePreference { article, condition })
         != meets(plan.is_color, plan.pages, article, condition)
     }
   }
@@ -113,12 +113,12 @@ pub fn unmet_preferences(plan: Plan) -> List<Preference> {
 
   claim result.size == count_unmet(plan, plan.issue.articles.size)
 
-  var found = List<Preference>()
+  var found = List<ArticlePreference>()
   for article, asked in plan.issue.articles {
     invariant found.size == count_unmet(plan, article)
 
     found += asked.preferred
-      .map(condition => Preference { article, condition })
+      .map(condition => ArticlePreference { article, condition })
       .filter(it => not is_met(plan.is_color, plan.pages, article, it.condition))
   }
 

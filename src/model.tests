@@ -7,7 +7,7 @@
 import ./issue { Article, Condition, Issue, Position }
 import ./promises { Score }
 
-const nothing_lost = Score { left_out: 0, contracted: 0, article_preferred: 0, preferred: 0 }
+const nothing_lost = Score { left_out: 0, contracted: 0, article_preferred: 0, ad_preferred: 0 }
 
 // An article's last page carries the count of the preferences that it misses.
 type Filling = ad(Size) | article(index: Size, missed: Size) | filler
@@ -40,7 +40,7 @@ pub fn best_score(issue: Issue, is_color: [Bool]) -> Score {
         left_out: 1,
         contracted: ad.contracted.size,
         article_preferred: 0,
-        preferred: ad.preferred.size,
+        ad_preferred: ad.preferred.size,
       })
     }
 
@@ -123,7 +123,7 @@ fn Model.loss(self, filling: Filling, page: Int, across: Filling) -> Score {
     left_out: 0,
     contracted: ad.contracted.count(position => not @is_met(position, page, across)),
     article_preferred: 0,
-    preferred: ad.preferred.count(position => not @is_met(position, page, across)),
+    ad_preferred: ad.preferred.count(position => not @is_met(position, page, across)),
   }
 }
 
@@ -153,6 +153,6 @@ fn plus(a: Score, b: Score) -> Score {
     left_out: a.left_out + b.left_out,
     contracted: a.contracted + b.contracted,
     article_preferred: a.article_preferred + b.article_preferred,
-    preferred: a.preferred + b.preferred,
+    ad_preferred: a.ad_preferred + b.ad_preferred,
   }
 }

@@ -5,18 +5,18 @@ fn Choices.insist(edit self, problem: Problem, article: Size, condition: Conditi
   @insisted[article].push(condition)
   for index, shown in problem.run {
     if shown.article != article { continue }
-    @windows[index].retain(page => problem.suits(condition, shown, page))
+    @windows[index].retain(page => problem.allows(condition, shown, page))
     if ties(condition, shown) { @is_tied[index] = true }
   }
 }
 
 fn Window.retain(edit self, is_kept: fn(Int) -> Bool) {
   for page in @first..=@last {
-    if not is_kept(page) { @suits[page - 1] = false }
+    if not is_kept(page) { @has_page[page - 1] = false }
   }
 
-  while @first <= @last and not @suits[@first - 1] { @first += 1 }
-  while @first <= @last and not @suits[@last - 1] { @last -= 1 }
+  while @first <= @last and not @has_page[@first - 1] { @first += 1 }
+  while @first <= @last and not @has_page[@last - 1] { @last -= 1 }
 }
 
 // Leaves only the pages and placements that some layout of the whole run allows, and gives up
@@ -56,20 +56,28 @@ pub fn Choices.narrow(edit self, problem: Problem) {
 // because they clash with others of the same article.
 pub fn Choices.preferences_lost(self, problem: Problem) -> Int {
   var lost = Int(@given_up)
-  for wishes in @undecided.chunks_by(it => it.article) {
-    lost += @fewest_missed(problem, wishes, [])
+  for preferences in @undecided.chunks_by(it => it.article) {
+    lost += @fewest_missed(problem, preferences, [])
   }
 
   lost
 }
 
-fn Choices.fewest_missed(self, problem: Problem, wishes: [Preference], met: [Condition]) -> Int {
-  wish = wishes.first() else return 0
-  more = met + [wish.condition]
-  var fewest: Int = wishes.size
-  if @can_meet(problem, wish.article, more) { fewest = @fewest_missed(problem, wishes[1..], more) }
+fn Choices.fewest_missed(
+  self,
+  problem: Problem,
+  preferences: [ArticlePreference],
+  met: [Condition],
+) -> Int {
+  preference = preferences.first() else return 0
+  more = met + [preference.condition]
+  var fewest: Int = preferences.size
+  if @can_meet(problem, preference.article, more) {
+    fewest = @fewest_missed(problem, preferences[1..], more)
+  }
+
   if fewest > 1 {
-    fewest = min(fewest, 1 + @fewest_missed(problem, wishes[1..], met))
+    fewest = min(fewest, 1 + @fewest_missed(problem, preferences[1..], met))
   }
 
   fewest
@@ -80,7 +88,7 @@ fn Choices.can_meet(self, problem: Problem, article: Size, wanted: [Condition]) 
   for index, shown in problem.run {
     if shown.article != article { continue }
     var window = copy @windows[index]
-    window.retain(page => wanted.all(it => problem.suits(it, shown, page)))
+    window.retain(page => wanted.all(it => problem.allows(it, shown, page)))
     if previous is some(before) {
       follow(edit window, before, @is_tied[index] or wanted.any(it => ties(it, shown)))
     }

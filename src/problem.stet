@@ -23,7 +23,7 @@ pub fn Prices.of(self, score: Score) -> Int {
   score.left_out * @left_out
     + score.contracted * @contracted
     + score.article_preferred * @article_preferred
-    + score.preferred
+    + score.ad_preferred
 }
 
 // What stays the same throughout a search.
@@ -84,14 +84,14 @@ pub fn Problem.price(self, ad: Size, spot: Spot?) -> Int {
     left_out: 1,
     contracted: booked.contracted.size,
     article_preferred: 0,
-    preferred: booked.preferred.size,
+    ad_preferred: booked.preferred.size,
   })
 
   @prices.of(Score {
     left_out: 0,
     contracted: booked.contracted.count(position => not at.meets(position, @issue, @page_count())),
     article_preferred: 0,
-    preferred: booked.preferred.count(position => not at.meets(position, @issue, @page_count())),
+    ad_preferred: booked.preferred.count(position => not at.meets(position, @issue, @page_count())),
   })
 }
 
@@ -118,8 +118,8 @@ pub fn Problem.placement_among(self, pages: [Content], ad: Size, page: Int) -> P
 }
 
 // The search takes a condition a page at a time. It's met if each of the article's pages is on a
-// page that suits it, and each one that it ties comes right after the one before.
-pub fn Problem.suits(self, condition: Condition, shown: ArticlePage, page: Int) -> Bool {
+// page that it allows, and each one that it ties comes right after the one before.
+pub fn Problem.allows(self, condition: Condition, shown: ArticlePage, page: Int) -> Bool {
   match condition {
     :color => @is_color[page - 1]
     :unbroken => true

@@ -14,14 +14,14 @@ test "prices sort as scores do" {
     left_out: each(0..2),
     contracted: each(0..3),
     article_preferred: each(0..3),
-    preferred: each(0..3),
+    ad_preferred: each(0..3),
   }
 
   second = Score {
     left_out: each(0..2),
     contracted: each(0..3),
     article_preferred: each(0..3),
-    preferred: each(0..3),
+    ad_preferred: each(0..3),
   }
 
   expect (prices.of(first) < prices.of(second)) == (first < second)

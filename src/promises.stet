@@ -9,14 +9,14 @@ import ./standby { only_fills }
 // `ad` is an index into the issue's advertisements.
 pub data Promise { ad: Size, position: Position }
 
-pub data Unmet { left_out: List<Size>, contracted: List<Promise>, preferred: List<Promise> }
+pub data Unmet { left_out: List<Size>, contracted: List<Promise>, ad_preferred: List<Promise> }
 
 // A lower score is better, and an earlier field outweighs all of the later ones.
-pub data Score { left_out: Size, contracted: Size, article_preferred: Size, preferred: Size }
+pub data Score { left_out: Size, contracted: Size, article_preferred: Size, ad_preferred: Size }
 
 pub Score is Ordered
 
-pub const all_met = Score { left_out: 0, contracted: 0, article_preferred: 0, preferred: 0 }
+pub const all_met = Score { left_out: 0, contracted: 0, article_preferred: 0, ad_preferred: 0 }
 
 spec fn is_honored(plan: Plan, ad: Int, position: Position) -> Bool {
   any at in 0..plan.pages.size {
@@ -48,7 +48,7 @@ spec fn count_broken(plan: Plan, ad: Int, positions: [Position]) -> Int {
   positions.count(position => not is_honored(plan, ad, position))
 }
 
-spec data Losses { left_out: Int, contracted: Int, preferred: Int }
+spec data Losses { left_out: Int, contracted: Int, ad_preferred: Int }
 
 // Counts what the first `ad_count` advertisements lose, from the pages and the bookings alone.
 spec fn losses(plan: Plan, ad_count: Int) -> Losses {
@@ -58,7 +58,7 @@ spec fn losses(plan: Plan, ad_count: Int) -> Losses {
   Losses {
     left_out: ads.count(ad => not plan.pages.any(it => it is :ad(placed) and placed == ad)),
     contracted: ads.sum(ad => count_broken(plan, ad, plan.issue.ads[ad].contracted)),
-    preferred: ads.sum(ad => count_broken(plan, ad, plan.issue.ads[ad].preferred)),
+    ad_preferred: ads.sum(ad => count_broken(plan, ad, plan.issue.ads[ad].preferred)),
   }
 }
 
@@ -73,16 +73,20 @@ pub spec fn is_no_worse(plan: Plan, than: Plan) -> Bool {
     return article_losses(plan) < article_losses(than)
   }
 
-  now.preferred <= was.preferred
+  now.ad_preferred <= was.ad_preferred
 }
 
 pub spec fn loses_nothing(plan: Plan) -> Bool {
-  losses(plan, plan.issue.ads.size) == Losses { left_out: 0, contracted: 0, preferred: 0 }
+  losses(plan, plan.issue.ads.size) == Losses { left_out: 0, contracted: 0, ad_preferred: 0 }
     and article_losses(plan) == 0
 }
 
 spec fn Unmet.sizes(self) -> Losses {
-  Losses { left_out: @left_out.size, contracted: @contracted.size, preferred: @preferred.size }
+  Losses {
+    left_out: @left_out.size,
+    contracted: @contracted.size,
+    ad_preferred: @ad_preferred.size,
+  }
 }
 
 // Where an advertisement is. `facing` is the index of the article across the spread, if any.
@@ -126,7 +130,7 @@ pub fn unmet(plan: Plan) -> Unmet {
 
   claim every ad, booked in plan.issue.ads {
     every position in booked.preferred {
-      result.preferred.has(Promise { ad, position }) != is_honored(plan, ad, position)
+      result.ad_preferred.has(Promise { ad, position }) != is_honored(plan, ad, position)
     }
   }
 
@@ -139,7 +143,7 @@ pub fn unmet(plan: Plan) -> Unmet {
     plan.issue.ads.get(promise.ad) is some(booked) and booked.contracted.has(promise.position)
   }
 
-  claim every promise in result.preferred {
+  claim every promise in result.ad_preferred {
     plan.issue.ads.get(promise.ad) is some(booked) and booked.preferred.has(promise.position)
   }
 
@@ -150,31 +154,31 @@ pub fn unmet(plan: Plan) -> Unmet {
   }
 
   claim if every ad in plan.issue.ads { has_no_repeats(ad.preferred) } {
-    has_no_repeats(result.preferred)
+    has_no_repeats(result.ad_preferred)
   }
 
   // Each list is as long as the count of what's lost.
   claim result.sizes() == losses(plan, plan.issue.ads.size)
 
-  var found = Unmet { left_out: [], contracted: [], preferred: [] }
+  var found = Unmet { left_out: [], contracted: [], ad_preferred: [] }
   for ad, booked in plan.issue.ads {
     invariant every promise in found.contracted {
       not is_honored(plan, promise.ad, promise.position)
     }
 
-    invariant every promise in found.preferred {
+    invariant every promise in found.ad_preferred {
       not is_honored(plan, promise.ad, promise.position)
     }
 
     invariant every earlier in found.left_out { earlier < ad }
     invariant every promise in found.contracted { promise.ad < ad }
-    invariant every promise in found.preferred { promise.ad < ad }
+    invariant every promise in found.ad_preferred { promise.ad < ad }
 
     invariant found.sizes() == losses(plan, ad)
 
     if page_of(plan, ad) is none { found.left_out.push(ad) }
     found.contracted += broken(plan, ad, booked.contracted)
-    found.preferred += broken(plan, ad, booked.preferred)
+    found.ad_preferred += broken(plan, ad, booked.preferred)
   }
 
   found
@@ -224,7 +228,7 @@ pub proof fn no_title_passes_for_a_kind(plan: Plan, promise: Promise, kind: Name
   }
 
   claim if plan.issue.ads[promise.ad].preferred.has(promise.position) {
-    unmet(plan).preferred.has(promise) or faces_kind(plan, promise.ad, kind)
+    unmet(plan).ad_preferred.has(promise) or faces_kind(plan, promise.ad, kind)
   }
 }
 
@@ -255,7 +259,7 @@ fn broken(plan: Plan, ad: Size, positions: [Position]) -> List<Promise> {
 pub fn score(plan: Plan) -> Score {
   spec lost = losses(plan, plan.issue.ads.size)
   claim result.left_out == lost.left_out
-  claim result.contracted == lost.contracted and result.preferred == lost.preferred
+  claim result.contracted == lost.contracted and result.ad_preferred == lost.ad_preferred
   claim result.article_preferred == article_losses(plan)
 
   found = unmet(plan)
@@ -263,6 +267,6 @@ pub fn score(plan: Plan) -> Score {
     left_out: found.left_out.size,
     contracted: found.contracted.size,
     article_preferred: conditions.unmet_preferences(plan).size,
-    preferred: found.preferred.size,
+    ad_preferred: found.ad_preferred.size,
   }
 }

@@ -51,15 +51,15 @@ test "an advertisement that's left out has all of its promises unmet" {
   expect unmet(plan_with(ad, none)) == Unmet {
     left_out: [0],
     contracted: [Promise { ad: 0, position: :front_half }],
-    preferred: [Promise { ad: 0, position: :left_page }],
+    ad_preferred: [Promise { ad: 0, position: :left_page }],
   }
 }
 
 test "a contract outweighs any preferences, and a page outweighs any contracts" {
-  one_contract = Score { left_out: 0, contracted: 1, article_preferred: 0, preferred: 0 }
-  expect Score { left_out: 0, contracted: 0, article_preferred: 0, preferred: 9 } < one_contract
+  one_contract = Score { left_out: 0, contracted: 1, article_preferred: 0, ad_preferred: 0 }
+  expect Score { left_out: 0, contracted: 0, article_preferred: 0, ad_preferred: 9 } < one_contract
   expect Score { ..one_contract, contracted: 9 }
-    < Score { left_out: 1, contracted: 0, article_preferred: 0, preferred: 0 }
+    < Score { left_out: 1, contracted: 0, article_preferred: 0, ad_preferred: 0 }
 }
 
 test "each advertisement's losses are listed once, in the file's order, and counted" {
@@ -78,6 +78,6 @@ test "each advertisement's losses are listed once, in the file's order, and coun
   expect found.left_out == [0, 1]
   expect found.contracted.map(it => (it.ad, it.position))
     == [(0, :back_cover), (0, :page(4)), (1, :back_cover), (2, :back_cover)]
-  expect found.preferred == [Promise { ad: 0, position: :back_cover }]
-  expect score(plan) == Score { left_out: 2, contracted: 4, article_preferred: 0, preferred: 1 }
+  expect found.ad_preferred == [Promise { ad: 0, position: :back_cover }]
+  expect score(plan) == Score { left_out: 2, contracted: 4, article_preferred: 0, ad_preferred: 1 }
 }

@@ -1,5 +1,5 @@
 // Puts the two plans into words for the production desk.
-import ./conditions { Preference }
+import ./conditions { ArticlePreference }
 import ./drawing
 import ./issue { Issue, Position }
 import ./names { isolated }
@@ -58,7 +58,7 @@ fn section(heading: Str, plan: Plan) -> Text {
     + unused_standby
     + titled_list("Contracted positions unmet", unmet.contracted.map(it => unmet_line(plan, it)))
     + article_preferences
-    + titled_list("Preferences unmet", unmet.preferred.map(it => unmet_line(plan, it)))
+    + titled_list("Preferences unmet", unmet.ad_preferred.map(it => unmet_line(plan, it)))
 }
 
 fn shifts(old_plan: Plan, new_plan: Plan) -> List<Text> {
@@ -127,7 +127,7 @@ fn unmet_line(plan: Plan, promise: Promise) -> Text {
   "{ad_name(plan.issue, promise.ad)} wanted {wording(plan.issue, promise.position)}, but {outcome}"
 }
 
-fn preference_line(plan: Plan, preference: Preference) -> Text {
+fn preference_line(plan: Plan, preference: ArticlePreference) -> Text {
   title = isolated(plan.issue.articles[preference.article].title)
   wanted = conditions.wording(plan.issue, preference.condition)
   "{title} wanted {wanted}, but is on {ranges(plan.pages_of_article(preference.article))}"

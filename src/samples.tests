@@ -191,12 +191,12 @@ pub fn with_conditions(seed: Int, take issue: Issue, share: F64) -> Issue {
     if rng.chance(0.3) { met.push(:page(start)) }
 
     near = Condition.page(max(start + rng.between(-4, 4), 1))
-    wishes: List<Condition> = [:color, :unbroken, :full_spread, :left_page, :right_page, near]
+    preferences: List<Condition> = [:color, :unbroken, :full_spread, :left_page, :right_page, near]
     for _ in 0..rng.between(1, 3) {
       if rng.chance(0.4) {
         article.required.push_unique(one_of(edit rng, met))
       } else {
-        article.preferred.push_unique(one_of(edit rng, wishes))
+        article.preferred.push_unique(one_of(edit rng, preferences))
       }
     }
   }

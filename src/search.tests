@@ -200,7 +200,7 @@ test "no advertisement is left out of sixteen pages that have a spread for each 
     competitors: [cafes],
   }
 
-  expect score(improve(old_plan(issue), 5000).plan) == Score { ..all_met, preferred: 1 }
+  expect score(improve(old_plan(issue), 5000).plan) == Score { ..all_met, ad_preferred: 1 }
 }
 
 test "a small issue full of competitors gets its best plan, whether or not the search finishes" {
@@ -523,7 +523,7 @@ test "no article moves if the old plan keeps every promise" {
 
 test "the example's promises are kept with every article in one piece" {
   plan = planned(Issue.read(winter)).plan
-  expect score(plan) == Score { ..all_met, preferred: 1 }
+  expect score(plan) == Score { ..all_met, ad_preferred: 1 }
   for article, _ in plan.issue.articles {
     pages = plan.pages_of_article(article)
     expect pages[pages.size - 1] - pages[0] == pages.size - 1

@@ -96,7 +96,7 @@ fn Slider.next_pages(self, laid: Laid, page: Int) -> List<(Content, Laid, Int)> 
     var lost = laid.lost, price = 0
     for condition in @problem.issue.articles[shown.article].preferred {
       is_missed = if content is :article(_) {
-        not @problem.suits(condition, shown, page)
+        not @problem.allows(condition, shown, page)
       } else {
         ties(condition, shown)
       }
@@ -115,7 +115,7 @@ fn Slider.fillings(self, laid: Laid, page: Int) -> List<(Content, Laid)> {
   var found = List<(Content, Laid)>()
   if @problem.run.get(laid.run) is some(shown) {
     required = @problem.issue.articles[shown.article].required
-    if required.all(it => @problem.suits(it, shown, page)) {
+    if required.all(it => @problem.allows(it, shown, page)) {
       found.push((:article(shown), Laid { ..laid, run: laid.run + 1 }))
     }
 
