@@ -5,35 +5,97 @@ import ./issue { Article }
 import ./old_module { OldModule }
 import ./samples
 
-fn with_issue(source: Str, scene: fn()) {
-  scenarios.run(main, autostart: false, files: [("issue.json", source)], scene)
+// Runs the command with these arguments, where the file issue.json holds `source`.
+pub fn run_with(source: Str, arguments: Str = "issue.json") -> CommandResult {
+  var result: CommandResult? = none
+  scenarios.run(main, autostart: false, files: [("issue.json", source)], () => {
+    result = run_command(arguments)
+  })
+
+  result else panic("the command was run")
+}
+
+pub fn expect_refusal(source: Str, complaint: Str) {
+  expect run_with(source)
+    == CommandResult { exit_code: 2, stderr: "flatplan: issue.json: {complaint}\n" }
+}
+
+// All that a successful run prints, with < and > for the isolate marks.
+pub data Printout { header: Text, old_plan: PrintedPlan, new_plan: PrintedPlan, verdict: Text }
+pub data PrintedPlan { drawing: Text, lists: Text }
+
+// Expects the run to succeed, and cuts up what it prints.
+pub fn printout(source: Str, arguments: Str = "issue.json") -> Printout {
+  result = run_with(source, arguments)
+  expect result.exit_code == 0 and result.stderr == ""
+  expect result.stdout.ends_with("\n") and not (result.stdout.has('<') or result.stdout.has('>'))
+
+  text = result.stdout.trim_suffix("\n").replace("\u{2068}", "<").replace("\u{2069}", ">")
+  parts = text.split_text("\n\n").list()
+  expect parts.size == 8
+  expect parts[1] == "THE OLD PLAN: first gaps" and parts[4] == "THE NEW PLAN: promised positions"
+  Printout {
+    header: parts[0],
+    old_plan: PrintedPlan { drawing: parts[2], lists: parts[3] },
+    new_plan: PrintedPlan { drawing: parts[5], lists: parts[6] },
+    verdict: parts[7],
+  }
+}
+
+// Leaves out the header, and has two lines in place of each drawing.
+pub fn Printout.in_brief(self) -> Text {
+  "THE OLD PLAN: first gaps\n{@old_plan.in_brief()}\n"
+    + "THE NEW PLAN: promised positions\n{@new_plan.in_brief()}\n{@verdict}"
+}
+
+// Returns the headings of the pages from 2 on, then the names on them, and then the lists.
+fn PrintedPlan.in_brief(self) -> Text {
+  var headings = List<Text>(), names = List<Text>()
+  for row, line in @drawing.replace("║", "│").lines().filter(it => it.contains("│")) {
+    cells = line.split_text("│").map(cell => copy cell.trim())
+    edit labels = if row % 2 == 0 { headings } else { names }
+    labels += cells.filter(cell => not cell.is_empty()).reversed()
+  }
+
+  [headings[1..].join(" | "), names[1..].join(", "), @lists].join("\n")
+}
+
+pub const nothing_unmet =
+  "Advertisements left out: none\nContracted positions unmet: none\nPreferences unmet: none"
+
+pub const no_plan_does_better = "No plan with this running order does better by the advertisers."
+
+// What's printed for Spring, with no color, if both plans are this drawing and nothing is unmet.
+pub fn both_drawn_as(page_count: Int, drawing: Str) -> Printout {
+  Printout {
+    header: "Spring: {page_count} pages\nColor pages (in a double border): none",
+    old_plan: PrintedPlan { drawing, lists: nothing_unmet },
+    new_plan: PrintedPlan { drawing, lists: "{nothing_unmet}\nArticles shifted: none" },
+    verdict: no_plan_does_better,
+  }
 }
 
 const winter: Str = embed "../examples/winter.json"
 
 test "both plans are printed, each with what it leaves unmet" with scenarios {
-  with_issue(winter, () => {
-    result = run_command("issue.json")
-    expect result.exit_code == 0 and result.stderr == ""
-
-    (old_part, some(new_part)) = result.stdout.cut_text("THE NEW PLAN") else panic("no new plan")
-    expect old_part.contains("Color pages (in a double border): 1-3, 6-7, 10, 15, 18-19, 22-24\n")
-    expect old_part.contains("Contracted positions unmet: 4\n")
-    expect old_part.contains("  Ad 2 (Bank Tavor) wanted the back cover, but is on page 15\n")
-    expect new_part.contains("Contracted positions unmet: none\nPreferences unmet: 1\n")
-    expect new_part.contains("  Ad 3 (Bank Carmel) wanted the back cover, but is on page 2\n")
-    expect new_part.contains("\n  Three Novels: from 16-17 to ")
-    expect new_part.ends_with("No plan with this running order does better by the advertisers.\n")
-  })
+  printed = printout(winter)
+  (old_lists, new_lists) = (printed.old_plan.lists, printed.new_plan.lists)
+  expect printed.header.lines()[1]
+    == "Color pages (in a double border): 1-3, 6-7, 10, 15, 18-19, 22-24"
+  expect old_lists.contains("Contracted positions unmet: 4\n")
+  expect old_lists.contains("  Ad 2 (Bank Tavor) wanted the back cover, but is on page 15\n")
+  expect new_lists.contains("Contracted positions unmet: none\nPreferences unmet: 1\n")
+  expect new_lists.contains("  Ad 3 (Bank Carmel) wanted the back cover, but is on page 2\n")
+  expect new_lists.contains("\n  Three Novels: from 16-17 to ")
+  expect printed.verdict == no_plan_does_better
 }
 
 test "a search that's cut short says so" with scenarios {
-  with_issue(winter, () => {
-    result = run_command("--tries 0 issue.json")
-    expect result.exit_code == 0 and result.stdout.count("Contracted positions unmet: 4\n") == 2
-    expect result.stdout.contains("Articles shifted: none\n\nThe search ran out of tries")
-    expect run_command("--tries -1 issue.json").exit_code == 2
-  })
+  printed = printout(winter, "--tries 0 issue.json")
+  expect printed.old_plan.lists.contains("Contracted positions unmet: 4\n")
+  expect printed.new_plan.lists == "{printed.old_plan.lists}\nArticles shifted: none"
+  expect printed.verdict.starts_with("The search ran out of tries")
+  expect run_with(winter, "--tries -1 issue.json").exit_code == 2
 }
 
 test "repeating a contract doesn't win a page from someone who has more to lose" with scenarios {
@@ -42,10 +104,8 @@ test "repeating a contract doesn't win a page from someone who has more to lose"
       {"advertiser": "A", "contracted": ["back_cover", "back_cover", "back_cover"]},
       {"advertiser": "B", "contracted": ["back_cover", "right_page", {"page": 4}]}]}
     `
-  with_issue(source, () => {
-    output = run_command("issue.json").stdout
-    expect output.contains("Contracted positions unmet: 1\n  Ad 1 (A) wanted the back cover, but")
-  })
+  lists = printout(source).new_plan.lists
+  expect lists.contains("Contracted positions unmet: 1\n  Ad 1 (A) wanted the back cover, but")
 }
 
 test "a bank doesn't face its competitor because its Ltd. was typed with gershayim" with scenarios {
@@ -54,32 +114,11 @@ test "a bank doesn't face its competitor because its Ltd. was typed with gershay
       "ads": [{"advertiser": "Carmel"}, {"advertiser": "תבור בע\u05f4מ"}, {"advertiser": "תבור בע\"מ"}],
       "competitors": [["Carmel", "תבור בע\"מ"]]}
     `
-  with_issue(source, () => {
-    result = run_command("issue.json")
-    expect result.exit_code == 0
-    expect not result.stdout.contains("│ AD 2            ││ AD 1            │")
-    expect not result.stdout.contains("│ AD 1            ││ AD 2            │")
-  })
-}
-
-// Expects both plans to be this drawing, with nothing unmet. It has < and > for the isolate marks.
-fn expect_plans(source: Str, page_count: Int, drawing: Str) {
-  plan = drawing.replace("<", "\u{2068}").replace(">", "\u{2069}")
-    + "\n\nAdvertisements left out: none\nContracted positions unmet: none\nPreferences unmet: none"
-  stdout = "Spring: {page_count} pages\nColor pages (in a double border): none\n\n"
-    + "THE OLD PLAN: first gaps\n\n{plan}\n\n"
-    + "THE NEW PLAN: promised positions\n\n{plan}\nArticles shifted: none\n\n"
-    + "No plan with this running order does better by the advertisers.\n"
-  with_issue(source, () => {
-    expect run_command("issue.json") == CommandResult { exit_code: 0, stdout }
-  })
-}
-
-fn expect_refusal(source: Str, complaint: Str) {
-  with_issue(source, () => {
-    expect run_command("issue.json")
-      == CommandResult { exit_code: 2, stderr: "flatplan: issue.json: {complaint}\n" }
-  })
+  printed = printout(source)
+  for plan in [printed.old_plan, printed.new_plan] {
+    expect not plan.drawing.contains("│ AD 2            ││ AD 1            │")
+    expect not plan.drawing.contains("│ AD 1            ││ AD 2            │")
+  }
 }
 
 test "a bank doesn't face its competitor because its name has vowel points" with scenarios {
@@ -98,7 +137,7 @@ test "a bank doesn't face its competitor because its name has vowel points" with
                                                                 │ <בנק כרמל>        │
                                                                 └─────────────────┘
     """
-  expect_plans(source, 4, drawing)
+  expect printout(source) == both_drawn_as(4, drawing)
 }
 
 test "a bank that's spelled with another letter is another advertiser" with scenarios {
@@ -117,7 +156,7 @@ test "a bank that's spelled with another letter is another advertiser" with scen
                                                                 │ <בנק תבור>        │
                                                                 └─────────────────┘
     """
-  expect_plans(source, 4, drawing)
+  expect printout(source) == both_drawn_as(4, drawing)
 }
 
 test "a title or a kind is faced however it's pointed" with scenarios {
@@ -137,7 +176,7 @@ test "a title or a kind is faced however it's pointed" with scenarios {
                                                                 │                 │
                                                                 └─────────────────┘
     """
-  expect_plans(source, 4, drawing)
+  expect printout(source) == both_drawn_as(4, drawing)
 }
 
 test "a name with nothing but points is blank" with scenarios {
@@ -198,37 +237,7 @@ test "a title may be the article's own kind, or a kind that nobody asks to face"
                                                                 │ Sea Songs       │
                                                                 └─────────────────┘
     """
-  expect_plans(source, 8, drawing)
-}
-
-// Returns each plan as the names on its pages from 2 on, and then the lines after its drawing.
-fn plans_in_brief(stdout: Str, with_headings: Bool = false) -> Text {
-  var brief = "", headings = List<Text>(), names = List<Text>(), rows = 0
-  for line in stdout.replace("\u{2068}", "<").replace("\u{2069}", ">").lines()[2..] {
-    if line.contains("│") or line.contains("║") {
-      rows += 1
-      cells = line.replace("║", "│").split_text("│").map(cell => copy cell.trim())
-      edit labels = if rows % 2 == 0 { names } else { headings }
-      labels += cells.filter(cell => not cell.is_empty()).reversed()
-    } else if not (line.is_empty() or line.contains("─") or line.contains("═")) {
-      if with_headings and not headings.is_empty() { brief.add(headings[1..].join(" | ") + "\n") }
-      if not names.is_empty() { brief.add(names[1..].join(", ") + "\n") }
-      headings.clear()
-      names.clear()
-      brief.add("{line}\n")
-    }
-  }
-
-  brief
-}
-
-fn expect_finished(source: Str, brief: Str) {
-  with_issue(source, () => {
-    result = run_command("issue.json")
-    expect result.exit_code == 0 and result.stderr == ""
-    expect plans_in_brief(result.stdout)
-      == "{brief}\nNo plan with this running order and these requirements does better.\n"
-  })
+  expect printout(source) == both_drawn_as(8, drawing)
 }
 
 test "requirements are kept even though that breaks contracts" with scenarios {
@@ -246,6 +255,7 @@ test "requirements are kept even though that breaks contracts" with scenarios {
     `
   brief = """
     THE OLD PLAN: first gaps
+    AD 1 | 1/1 article | 1/3 article | 2/3 article | 3/3 article | 1/1 article | AD 2
     Bank Tavor, Contents, White City, White City, White City, Letters, Alon Books
     Advertisements left out: none
     Contracted positions unmet: 2
@@ -255,6 +265,7 @@ test "requirements are kept even though that breaks contracts" with scenarios {
     Preferences unmet: 1
       Ad 2 (Alon Books) wanted the inside back cover, but is on page 8
     THE NEW PLAN: promised positions
+    AD 1 | 1/1 article | 1/3 article | 2/3 article | 3/3 article | AD 2 | 1/1 article
     Bank Tavor, Contents, White City, White City, White City, Alon Books, Letters
     Advertisements left out: none
     Contracted positions unmet: 2
@@ -264,8 +275,9 @@ test "requirements are kept even though that breaks contracts" with scenarios {
     Preferences unmet: none
     Articles shifted: 1
       Letters: from 7 to 8
+    No plan with this running order and these requirements does better.
     """
-  expect_finished(source, brief)
+  expect printout(source).in_brief() == brief
 }
 
 test "an article is interrupted to keep it in color, even with an advertisement left out"
@@ -283,6 +295,7 @@ test "an article is interrupted to keep it in color, even with an advertisement 
     `
   brief = """
     THE OLD PLAN: first gaps
+    AD 3 | 1/3 article | 2/3 article | 3/3 article | AD 1, color | 1/1 article | (filler)
     Alon Books, Desert Light, Desert Light, Desert Light, Design Museum, Letters
     Advertisements left out: 1
       Ad 2 (Bank Tavor)
@@ -293,6 +306,7 @@ test "an article is interrupted to keep it in color, even with an advertisement 
     Preferences unmet: 1
       Ad 2 (Bank Tavor) wanted the front half, but has no page
     THE NEW PLAN: promised positions
+    (filler) | 1/3 article | AD 2, color | 2/3 article | 3/3 article | 1/1 article | AD 3
     Desert Light, Bank Tavor, Desert Light, Desert Light, Letters, Alon Books
     Advertisements left out: 1
       Ad 1 (Design Museum)
@@ -301,8 +315,9 @@ test "an article is interrupted to keep it in color, even with an advertisement 
     Preferences unmet: none
     Articles shifted: 1
       Desert Light: from 3-5 to 3, 5-6
+    No plan with this running order and these requirements does better.
     """
-  expect_finished(source, brief)
+  expect printout(source).in_brief() == brief
 }
 
 test "an article shifts to get the color that it prefers, at an advertiser's cost" with scenarios {
@@ -318,6 +333,7 @@ test "an article shifts to get the color that it prefers, at an advertiser's cos
     `
   brief = """
     THE OLD PLAN: first gaps
+    1/1 article | AD 1 | AD 2 | 1/4 article | 2/4 article | 3/4 article | 4/4 article
     Contents, Cafe Dekel, Bank Tavor, Desert Light, Desert Light, Desert Light, Desert Light
     Advertisements left out: none
     Contracted positions unmet: 1
@@ -327,6 +343,7 @@ test "an article shifts to get the color that it prefers, at an advertiser's cos
     Preferences unmet: 1
       Ad 1 (Cafe Dekel) wanted the center spread, but is on page 3
     THE NEW PLAN: promised positions
+    1/1 article | 1/4 article | 2/4 article | 3/4 article | 4/4 article | AD 1 | AD 2
     Contents, Desert Light, Desert Light, Desert Light, Desert Light, Cafe Dekel, Bank Tavor
     Advertisements left out: none
     Contracted positions unmet: none
@@ -336,8 +353,9 @@ test "an article shifts to get the color that it prefers, at an advertiser's cos
       Ad 1 (Cafe Dekel) wanted the front half, but is on page 7
     Articles shifted: 1
       Desert Light: from 5-8 to 3-6
+    No plan with this running order and these requirements does better.
     """
-  expect_finished(source, brief)
+  expect printout(source).in_brief() == brief
 }
 
 test "a contract outweighs an article's preferences, and a repeated one counts once"
@@ -353,6 +371,7 @@ test "a contract outweighs an article's preferences, and a repeated one counts o
     `
   brief = """
     THE OLD PLAN: first gaps
+    1/2 article | 2/2 article | 1/4 article | 2/4 article | 3/4 article | 4/4 article | AD 1
     <שירים חדשים>, <שירים חדשים>, White City, White City, White City, White City, Bank Tavor
     Advertisements left out: none
     Contracted positions unmet: 1
@@ -360,6 +379,7 @@ test "a contract outweighs an article's preferences, and a repeated one counts o
     Article preferences unmet: none
     Preferences unmet: none
     THE NEW PLAN: promised positions
+    1/2 article | AD 1 | 2/2 article | 1/4 article | 2/4 article | 3/4 article | 4/4 article
     <שירים חדשים>, Bank Tavor, <שירים חדשים>, White City, White City, White City, White City
     Advertisements left out: none
     Contracted positions unmet: none
@@ -370,8 +390,9 @@ test "a contract outweighs an article's preferences, and a repeated one counts o
     Articles shifted: 2
       <שירים חדשים>: from 2-3 to 2, 4
       White City: from 4-7 to 5-8
+    No plan with this running order and these requirements does better.
     """
-  expect_finished(source, brief)
+  expect printout(source).in_brief() == brief
 }
 
 test "articles shift as far as it takes to open on the same side" with scenarios {
@@ -390,6 +411,7 @@ test "articles shift as far as it takes to open on the same side" with scenarios
     `
   brief = """
     THE OLD PLAN: first gaps
+    AD 1 | 1/1 article | 1/2 article | 2/2 article | 1/1 article | AD 2 | AD 3
     Bank Tavor, Contents, White City, White City, Letters, Bank Carmel, Alon Books
     Advertisements left out: none
     Contracted positions unmet: 1
@@ -399,6 +421,7 @@ test "articles shift as far as it takes to open on the same side" with scenarios
       Ad 2 (Bank Carmel) wanted page 5, but is on page 7
       Ad 3 (Alon Books) wanted a left page, but is on page 8
     THE NEW PLAN: promised positions
+    AD 2 | 1/1 article | AD 1 | AD 3 | 1/2 article | 2/2 article | 1/1 article
     Bank Carmel, Contents, Bank Tavor, Alon Books, White City, White City, Letters
     Advertisements left out: none
     Contracted positions unmet: none
@@ -408,8 +431,9 @@ test "articles shift as far as it takes to open on the same side" with scenarios
     Articles shifted: 2
       White City: from 4-5 to 6-7
       Letters: from 6 to 8
+    No plan with this running order and these requirements does better.
     """
-  expect_finished(source, brief)
+  expect printout(source).in_brief() == brief
 }
 
 test "a preference that's impossible is just unmet" with scenarios {
@@ -424,6 +448,7 @@ test "a preference that's impossible is just unmet" with scenarios {
     `
   brief = """
     THE OLD PLAN: first gaps
+    1/1 article | AD 1 | (filler) | 1/2 article | 2/2 article | (filler) | (filler)
     Contents, Alon Books, White City, White City
     Advertisements left out: none
     Contracted positions unmet: none
@@ -434,6 +459,7 @@ test "a preference that's impossible is just unmet" with scenarios {
       White City wanted to open on a right page, but is on 5-6
     Preferences unmet: none
     THE NEW PLAN: promised positions
+    1/1 article | AD 1 | (filler) | 1/2 article | 2/2 article | (filler) | (filler)
     Contents, Alon Books, White City, White City
     Advertisements left out: none
     Contracted positions unmet: none
@@ -444,8 +470,9 @@ test "a preference that's impossible is just unmet" with scenarios {
       White City wanted to open on a right page, but is on 5-6
     Preferences unmet: none
     Articles shifted: none
+    No plan with this running order and these requirements does better.
     """
-  expect_finished(source, brief)
+  expect printout(source).in_brief() == brief
 }
 
 test "a file is refused for the first requirement that's unmet as pencilled" with scenarios {
@@ -469,14 +496,6 @@ test "any other mistake comes before an unmet requirement" with scenarios {
       "ads": [{"advertiser": "Bank Tavor"}], "competitors": [["Bank Tavor"]]}
     `
   expect_refusal(source, "competitor group 1 needs at least two different advertisers")
-}
-
-fn expect_with_headings(source: Str, brief: Str) {
-  with_issue(source, () => {
-    result = run_command("issue.json")
-    expect result.exit_code == 0 and result.stderr == ""
-    expect plans_in_brief(result.stdout, with_headings: true) == "{brief}\n"
-  })
 }
 
 test "standby advertisements take the lowest filler pages, in order" with scenarios {
@@ -503,7 +522,7 @@ test "standby advertisements take the lowest filler pages, in order" with scenar
     Articles shifted: none
     No plan with this running order does better by the advertisers.
     """
-  expect_with_headings(source, brief)
+  expect printout(source).in_brief() == brief
 }
 
 test "standby may take a color cover, and one that's unused is listed" with scenarios {
@@ -536,7 +555,7 @@ test "standby may take a color cover, and one that's unused is listed" with scen
     Articles shifted: none
     No plan with this running order and these requirements does better.
     """
-  expect_with_headings(source, brief)
+  expect printout(source).in_brief() == brief
 }
 
 test "a standby advertisement doesn't stand in for a booked one" with scenarios {
@@ -568,7 +587,7 @@ test "a standby advertisement doesn't stand in for a booked one" with scenarios 
     Articles shifted: none
     No plan with this running order does better by the advertisers.
     """
-  expect_with_headings(source, brief)
+  expect printout(source).in_brief() == brief
 }
 
 test "a standby name is shown like any advertiser's" with scenarios {
@@ -600,7 +619,7 @@ test "a standby name is shown like any advertiser's" with scenarios {
     Articles shifted: none
     No plan with this running order does better by the advertisers.
     """
-  expect_with_headings(source, brief)
+  expect printout(source).in_brief() == brief
 }
 
 test "a standby advertisement may take filler inside an article" with scenarios {
@@ -633,7 +652,7 @@ test "a standby advertisement may take filler inside an article" with scenarios 
       Desert Light: from 2-5 to 2-3, 6-7
     No plan with this running order and these requirements does better.
     """
-  expect_with_headings(source, brief)
+  expect printout(source).in_brief() == brief
 }
 
 test "a bank on standby doesn't face its competitor, however it's pointed" with scenarios {
@@ -662,7 +681,7 @@ test "a bank on standby doesn't face its competitor, however it's pointed" with 
     Articles shifted: none
     No plan with this running order does better by the advertisers.
     """
-  expect_with_headings(source, brief)
+  expect printout(source).in_brief() == brief
 }
 
 test "an empty standby list adds nothing to the output" with scenarios {
@@ -680,7 +699,7 @@ test "an empty standby list adds nothing to the output" with scenarios {
                                                                 │                 │
                                                                 └─────────────────┘
     """
-  expect_plans(source, 4, drawing)
+  expect printout(source) == both_drawn_as(4, drawing)
 }
 
 test "a blank standby name is refused" with scenarios {
@@ -717,7 +736,7 @@ test "a cafe doesn't face its competitor because of the style of its quotes" wit
     Articles shifted: none
     No plan with this running order does better by the advertisers.
     """
-  expect_with_headings(source, brief)
+  expect printout(source).in_brief() == brief
 }
 
 test "a title is faced whatever the style of its quotes" with scenarios {
@@ -743,7 +762,7 @@ test "a title is faced whatever the style of its quotes" with scenarios {
     Articles shifted: none
     No plan with this running order does better by the advertisers.
     """
-  expect_with_headings(source, brief)
+  expect printout(source).in_brief() == brief
 }
 
 test "a shop doesn't face its competitor because of the spaces around its dash" with scenarios {
@@ -771,7 +790,7 @@ test "a shop doesn't face its competitor because of the spaces around its dash" 
     Articles shifted: none
     No plan with this running order does better by the advertisers.
     """
-  expect_with_headings(source, brief)
+  expect printout(source).in_brief() == brief
 }
 
 test "a cafe on standby doesn't face its competitor for having a space and no dash" with scenarios {
@@ -800,7 +819,7 @@ test "a cafe on standby doesn't face its competitor for having a space and no da
     Articles shifted: none
     No plan with this running order does better by the advertisers.
     """
-  expect_with_headings(source, brief)
+  expect printout(source).in_brief() == brief
 }
 
 test "a dash beside a quote counts no more than a space would" with scenarios {
@@ -836,36 +855,25 @@ test "a name without its dash or geresh is another name, and a dash is a title" 
     Articles shifted: none
     No plan with this running order does better by the advertisers.
     """
-  expect_with_headings(source, brief)
+  expect printout(source).in_brief() == brief
 }
 
-// Contracts the advertisements for these pages, and has each prefer to face a review. It expects
-// the new plan to meet everything, and returns its list of shifts.
-fn shifts_that_meet_everything(take issue: Issue, pages: [Int]) -> Text {
+// Contracts the advertisements for these pages, and has each prefer to face a review.
+fn promised_pages(take issue: Issue, pages: [Int]) -> Text {
   for at, edit ad in issue.ads {
     ad.contracted = [:page(pages[at])]
     ad.preferred = [:facing("review")]
   }
 
-  var shifts = ""
-  with_issue(json.encode(issue), () => {
-    result = run_command("issue.json")
-    expect result.exit_code == 0 and result.stderr == ""
-    last_parts = result.stdout.split_text("\n\n").list().last_items(2).map(part => copy part)
-    expect last_parts[1] == "No plan with this running order does better by the advertisers.\n"
-    lines = last_parts[0].lines()
-    expect lines[..3].join("\n")
-      == "Advertisements left out: none\nContracted positions unmet: none\nPreferences unmet: none"
-    shifts = lines[3..].join("\n")
-  })
-
-  shifts
+  json.encode(issue)
 }
 
 const every_fourth_page: List<Int> = [4, 8, 12, 16, 20, 24, 28, 32, 36, 40]
 
 test "preferring to face a review costs no contract" with scenarios {
-  _ = shifts_that_meet_everything(samples.book_reviews(10), every_fourth_page)
+  printed = printout(promised_pages(samples.book_reviews(10), every_fourth_page))
+  expect printed.new_plan.lists.starts_with("{nothing_unmet}\n")
+  expect printed.verdict == no_plan_does_better
 }
 
 test "preferring to face a review costs no contract in a full issue" with scenarios {
@@ -887,7 +895,9 @@ test "preferring to face a review costs no contract in a full issue" with scenar
       R12: from 35-37 to 45-47
       R13: from 38 to 48
     """
-  expect shifts_that_meet_everything(issue, every_fourth_page) == shifts
+  printed = printout(promised_pages(issue, every_fourth_page))
+  expect printed.new_plan.lists == "{nothing_unmet}\n{shifts}"
+  expect printed.verdict == no_plan_does_better
 }
 
 test "preferring to face a review costs no contract on either side of a spread" with scenarios {
@@ -907,18 +917,16 @@ test "preferring to face a review costs no contract on either side of a spread" 
       R11: from 32-34 to 42-43, 45
       R12: from 35-37 to 46-48
     """
-  expect shifts_that_meet_everything(samples.book_reviews(11), pages) == shifts
+  printed = printout(promised_pages(samples.book_reviews(11), pages))
+  expect printed.new_plan.lists == "{nothing_unmet}\n{shifts}"
+  expect printed.verdict == no_plan_does_better
 }
 
 test "a missing or mistaken file is refused" with scenarios {
-  with_issue(`{"title": "Winter", "sheets": [{"pages": 6}]}`, () => {
-    expect run_command("x")
-      == CommandResult { exit_code: 2, stderr: "flatplan: \"x\": no such file or folder\n" }
-    expect run_command("issue.json") == CommandResult {
-      exit_code: 2,
-      stderr: "flatplan: issue.json: \"sheets[0].pages\": a folded sheet has 4, 8, 16 or 32 pages\n",
-    }
-  })
+  source = `{"title": "Winter", "sheets": [{"pages": 6}]}`
+  expect run_with(source, "x")
+    == CommandResult { exit_code: 2, stderr: "flatplan: \"x\": no such file or folder\n" }
+  expect_refusal(source, `"sheets[0].pages": a folded sheet has 4, 8, 16 or 32 pages`)
 }
 
 test "a complaint shows a name as it was typed, even with a quote in it" with scenarios {
@@ -946,25 +954,16 @@ test "a complaint shows a name as it was typed, even with a quote in it" with sc
   )
 
   source = `{"title": "T", "sheets": [{"pages": 4}], ` + fields.replace("NAME", `תנ\"ך`) + "}"
-  with_issue(source, () => {
-    expect run_command("issue.json") == CommandResult {
-      exit_code: 2,
-      stderr: "flatplan: issue.json: {complaint.replace("NAME", `תנ"ך`)}\n",
-    }
-  })
+  expect_refusal(source, complaint.replace("NAME", `תנ"ך`))
 }
 
 test "if the old module breaks a rule, no plan is printed and it exits with 1" with scenarios {
-  with_issue(
-    `{"title": "T", "sheets": [{"pages": 4}], "ads": [{"advertiser": "A", "color": true}]}`,
-    () => {
-      OldModule.first_gaps.answer_next([:cover, :ad(0), :filler, :filler])
-      expect run_command("issue.json") == CommandResult {
-        exit_code: 1,
-        stderr: "flatplan: the old module failed: a color advertisement is on a black-and-white page\n",
-      }
-    },
-  )
+  source = `{"title": "T", "sheets": [{"pages": 4}], "ads": [{"advertiser": "A", "color": true}]}`
+  OldModule.first_gaps.answer_next([:cover, :ad(0), :filler, :filler])
+  expect run_with(source) == CommandResult {
+    exit_code: 1,
+    stderr: "flatplan: the old module failed: a color advertisement is on a black-and-white page\n",
+  }
 }
 
 // Returns the names that a line has between isolate marks. It expects that the marks are paired,
@@ -1002,28 +1001,26 @@ const hebrew: Str = `
   `
 
 test "every right-to-left name is isolated, wherever it's printed" with scenarios {
-  with_issue(hebrew, () => {
-    var in_lists = List<Text>(), in_drawings = Set<Text>()
-    for line in run_command("issue.json").stdout.lines() {
-      found = isolated_names(line)
-      if line.contains("│") {
-        in_drawings.extend(found)
-      } else if not found.is_empty() {
-        in_lists.push(found.join(" / "))
-      }
+  var in_lists = List<Text>(), in_drawings = Set<Text>()
+  for line in run_with(hebrew).stdout.lines() {
+    found = isolated_names(line)
+    if line.contains("│") {
+      in_drawings.extend(found)
+    } else if not found.is_empty() {
+      in_lists.push(found.join(" / "))
     }
+  }
 
-    expect in_drawings.has_all(Set.of(["מרפסת", "1/6 שירה", "שירים חדשים מן…", "Cafe דקל"]))
-    expect in_lists == [
-      "מרפסת",
-      "مقهى",
-      "Cafe דקל / שירה",
-      "مقهى",
-      "Cafe דקל / ראיון",
-      "مقهى",
-      "مقهى",
-      "Cafe דקל / ראיון",
-      "שירים חדשים מן העיר הלבנה",
-    ]
-  })
+  expect in_drawings.has_all(Set.of(["מרפסת", "1/6 שירה", "שירים חדשים מן…", "Cafe דקל"]))
+  expect in_lists == [
+    "מרפסת",
+    "مقهى",
+    "Cafe דקל / שירה",
+    "مقهى",
+    "Cafe דקל / ראיון",
+    "مقهى",
+    "مقهى",
+    "Cafe דקל / ראיון",
+    "שירים חדשים מן העיר הלבנה",
+  ]
 }
