@@ -256,6 +256,37 @@ test "a name without its dash or geresh is another name, and a dash is a title" 
   expect printout(source).in_brief() == brief
 }
 
+test "a dash before a name is part of it, and so is a space after that dash" with scenarios {
+  source = `
+    {"title": "Spring", "sheets": [{"pages": 8}],
+      "ads": [
+        {"advertiser": "—Dekel"},
+        {"advertiser": "– Dekel"},
+        {"advertiser": "Dekel"},
+        {"advertiser": "-Dekel"}],
+      "competitors": [["-Dekel", "- Dekel", "Dekel"]]}
+    `
+  brief = """
+    THE OLD PLAN: first gaps
+    AD 1 | AD 4 | AD 2 | (filler) | AD 3 | (filler) | (filler)
+    —Dekel, —Dekel, – Dekel, Dekel
+    Advertisements left out: none
+    Contracted positions unmet: none
+    Preferences unmet: none
+    THE NEW PLAN: promised positions
+    AD 1 | AD 4 | AD 2 | (filler) | AD 3 | (filler) | (filler)
+    —Dekel, —Dekel, – Dekel, Dekel
+    Advertisements left out: none
+    Contracted positions unmet: none
+    Preferences unmet: none
+    Articles shifted: none
+    No plan with this running order does better by the advertisers.
+    """
+  printed = printout(source)
+  expect printed.header == "Spring: 8 pages\nColor pages (in a double border): none"
+  expect printed.in_brief() == brief
+}
+
 test "a standby name is shown like any advertiser's" with scenarios {
   source = `
     {"title": "Spring", "sheets": [{"pages": 8}],

@@ -2,6 +2,25 @@
 import server/scenarios
 import ../main { expect_refusal }
 
+test "articles that overlap as pencilled are refused" with scenarios {
+  source = `
+    {"title": "Spring", "sheets": [{"pages": 8}],
+      "articles": [
+        {"title": "White City", "pages": 3},
+        {"title": "Letters", "pages": 1, "starts": 4}]}
+    `
+  expect_refusal(source, `the article "Letters" can't start before page 5`)
+}
+
+test "a competitor whose booking is misspelled is refused" with scenarios {
+  source = `
+    {"title": "Spring", "sheets": [{"pages": 4}],
+      "ads": [{"advertiser": "Tavor"}, {"advertiser": "Karmel"}],
+      "competitors": [["Tavor", "Carmel"]]}
+    `
+  expect_refusal(source, `the competitor "Carmel" has no advertisement`)
+}
+
 test "two competitors who were each put in a group of their own are refused" with scenarios {
   source = `
     {"title": "Spring", "sheets": [{"pages": 4}],

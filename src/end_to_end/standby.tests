@@ -144,3 +144,12 @@ test "an empty standby list adds nothing to the output" with scenarios {
     """
   expect printout(source) == both_drawn_as(4, drawing)
 }
+
+test "a standby entry keeps a misspelled booking from being refused" with scenarios {
+  source = `
+    {"title": "Spring", "sheets": [{"pages": 4}],
+      "ads": [{"advertiser": "Tavor"}, {"advertiser": "Karmel"}],
+      "standby": ["Carmel"], "competitors": [["Tavor", "Carmel"]]}
+    `
+  expect printout(source).new_plan.drawing.contains("│ Karmel          ││ Tavor           │")
+}
