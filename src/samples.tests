@@ -177,6 +177,16 @@ pub fn book_reviews(ad_count: Size) -> Issue {
   }
 }
 
+// Returns eight pages with a six-page review, and one advertisement with this contract.
+pub fn long_review(position: Position) -> Issue {
+  Issue {
+    title: "T",
+    sheets: [Sheet { pages: 8 }],
+    articles: [Article { title: "Novels", kind: "review", pages: 6 }],
+    ads: [Ad { advertiser: "Books", contracted: [position] }],
+  }
+}
+
 // Gives conditions to about this share of the articles. The requirements are met as pencilled, and
 // the preferences are made with no thought for whether they could be kept.
 pub fn with_conditions(seed: Int, take issue: Issue, share: F64) -> Issue {
