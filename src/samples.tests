@@ -5,7 +5,7 @@ import ./issue { Ad, Article, ColorSides, Condition, Issue, Position, Sheet }
 import ./names { Name }
 import ./old_module { old_plan }
 
-fn one_of<T: Copy>(edit rng: Rng, items: [T]) -> T { items[rng.below(items.size)] }
+pub fn one_of<T: Copy>(edit rng: Rng, items: [T]) -> T { items[rng.below(items.size)] }
 
 const advertisers: List<Name> = ["Tavor", "Carmel", "Gilboa", "Cafe", "Bistro", "Museum", "Books"]
 const competitors: List<List<Name>> = [["Tavor", "Carmel", "Gilboa"], ["Cafe", "Bistro"]]
@@ -254,9 +254,9 @@ pub fn quotes() -> List<Char> {
   characters("Quotation_Mark") + "{apostrophes}{accents}{primes}{ornaments}".char_list()
 }
 
-// Returns from `fewest` to three of these characters.
-pub fn run_of(edit rng: Rng, chars: [Char], fewest: Int) -> Text {
+// Returns from `fewest` to three of these pieces, joined.
+pub fn run_of(edit rng: Rng, pieces: [Text], fewest: Int) -> Text {
   var run = ""
-  for _ in 0..rng.between(fewest, 3) { run.push_char(one_of(edit rng, chars)) }
+  for _ in 0..rng.between(fewest, 3) { run.add(one_of(edit rng, pieces)) }
   run
 }
