@@ -47,3 +47,4 @@ pub fn ranges(pages: [Int]) -> Text {
 expect is_right_page(2) and not is_right_page(3)
 expect page_facing(2, 8) == 3 and page_facing(7, 8) == 6
 expect page_facing(1, 8) is none and page_facing(8, 8) is none
+expect ranges([2, 4, 5, 6, 9, 10]) == "2, 4-6, 9-10"
