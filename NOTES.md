@@ -41,7 +41,6 @@ These are the ones that neither SPEC.md nor README.md gives.
   position, and the inside front cover is in the front half.
 
 ### Laying out the pages
-- The folded sheets are nested and stapled, and not stacked and glued.
 - Articles may be on the inside covers and the back cover. A page that nothing needs is filler.
 - An advertiser may face its own advertisement.
 - An advertisement or filler may interrupt an article that isn't required to be unbroken. Among equally
@@ -65,7 +64,6 @@ These are the ones that neither SPEC.md nor README.md gives.
 - Names in any right-to-left script are printed between Unicode isolate marks in the drawings and
   lists, so that a terminal doesn't swap two pages. An error message has just one name, and puts it in
   quotes.
-- An unknown field is refused, and so are articles that overlap or don't fit as pencilled.
 - Only one mistake in a file is reported. The last to be looked for are a group with too few
   advertisers, then an unclear name to face, and then a requirement that's unmet as pencilled. Groups
   go in order, names by advertisement with contracts before preferences, and requirements by article

@@ -3,6 +3,8 @@
 import server/scenarios { CommandResult, run_command }
 import ./old_module { OldModule }
 
+const readme: Str = embed "../README.md"
+const spring: Str = embed "../examples/spring.json"
 const winter: Str = embed "../examples/winter.json"
 
 // Runs the command with these arguments, where the file issue.json holds `source`.
@@ -73,6 +75,14 @@ pub fn both_drawn_as(page_count: Int, drawing: Str) -> Printout {
     new_plan: PrintedPlan { drawing, lists: "{nothing_unmet}\nArticles shifted: none" },
     verdict: no_plan_does_better,
   }
+}
+
+test "the example in README.md runs as shown" with scenarios {
+  unindented = readme.replace("\n    ", "\n")
+  result = run_with(spring)
+  expect result.exit_code == 0 and not result.stdout.is_empty()
+  expect unindented.contains("\n\n{result.stdout}\n")
+  expect unindented.contains("\n\n{spring}\n")
 }
 
 test "both plans are printed, each with what it leaves unmet" with scenarios {

@@ -21,3 +21,10 @@ code=0
 "$PROGRAM" issue.json > /dev/full 2> err || code=$?
 test "$code" = 1
 grep -qF 'the output is incomplete' err
+
+# A program that's parted from its folder can't start.
+cp "$PROGRAM" alone
+code=0
+./alone issue.json 2> err || code=$?
+test "$code" = 2
+grep -qF 'alone.foreign' err
