@@ -118,8 +118,8 @@ This is examples/spring.json.
   conditions are any of `color` (on all of its pages), `unbroken` (no advertisement or filler between
   its pages), `full_spread` (its first two pages face each other), and `left_page`, `right_page` and
   `{"page": 7}`, which are about its first page. A requirement holds in both plans, whatever it costs
-  the advertisers, so the file is refused unless it's met as pencilled. Each plan lists the preferences that
-  it leaves unmet.
+  the advertisers, so the file is refused unless it's met as pencilled. Each plan lists the preferences
+  that it leaves unmet.
 - **Ads** take a page each, and are numbered in the file's order. Their `contracted` and `preferred`
   positions are any of `back_cover`, `inside_front_cover`, `inside_back_cover`, `center_spread`,
   `front_half`, `left_page`, `right_page`, `{"page": 7}`, and `{"facing": "review"}`, which takes an

@@ -26,7 +26,7 @@ pub data Outcome {
   is_finished: Bool,  // False if the tries ran out while a better plan was still possible.
 }
 
-// How to search. An issue has one method throughout, and each column changes which plan it gets.
+// How to search. An issue has one method throughout, and any column may change the plan it gets.
 // - `narrows`: A draft knows nothing of conditions, so each try first closes the choices that can't
 //   go with them.
 // - `recalls_dead_ends`: What led to a dead end is decided first from then on, which settles a
